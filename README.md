@@ -1,0 +1,3 @@
+# isotonic
+
+A Stet package that adjusts numbers on the nodes of a directed graph as little as possible, so that they never decrease along an edge.
