@@ -1,0 +1,61 @@
+// Exact fractions, in lowest terms.
+
+import big
+import ./whole { Whole, without_common_factor }
+
+pub type Fraction { internal readonly top: Whole, internal readonly bottom: Whole }
+  where bottom.sign() > 0
+
+// Lowest terms make equal fractions equal field by field. That doesn't hold for their order, which
+// is why there's `compare` and no <.
+Fraction is Equal
+
+// Prints as "7", or as "-7/2".
+Fraction is Shown {
+  fn text(self) -> Text {
+    if @bottom == Whole(1) { "{@top}" } else { "{@top}/{@bottom}" }
+  }
+}
+
+pub fn Fraction.new(numerator: Int, denominator: Int = 1) -> Fraction {
+  require denominator > 0
+
+  Fraction.of_wholes(Whole(numerator), Whole(denominator))
+}
+
+internal fn Fraction.of_wholes(numerator: Whole, denominator: Whole) -> Fraction {
+  require denominator.sign() > 0
+
+  (top, bottom) = without_common_factor(numerator, denominator)
+  Fraction { top, bottom }
+}
+
+pub fn Fraction.numerator(self) -> big.Integer { @top.to_big() }
+
+// This is always positive.
+pub fn Fraction.denominator(self) -> big.Integer { @bottom.to_big() }
+
+// Whether this is no greater than the other, for use in claims.
+pub spec fn Fraction.is_at_most(self, other: Fraction) -> Bool {
+  @top.exact() * other.bottom.exact() <= other.top.exact() * @bottom.exact()
+}
+
+// Returns -1, 0 or 1, as this fraction is less than, equal to or greater than the other.
+pub fn Fraction.compare(self, other: Fraction) -> Int {
+  claim (result <= 0) == @is_at_most(other)
+  claim (result >= 0) == other.is_at_most(self)
+
+  @top.mul(other.bottom).compare(other.top.mul(@bottom))
+}
+
+// Rounds to a whole number, or returns none if that's too large for an Int, which a fitted value
+// never is. Values that are all rounded in the same way still satisfy every edge.
+pub fn Fraction.to_int(self, rounding: Round) -> Int? {
+  rounded = @numerator().div_rounded(@denominator(), rounding) else panic("the bottom isn't 0")
+  rounded.to_int()
+}
+
+// Returns the nearest float.
+pub fn Fraction.to_float(self) -> F64 {
+  @numerator().divide_to_float(@denominator()) else panic("no fraction here is near 2^1024")
+}
