@@ -1,0 +1,49 @@
+// What a caller gives, and the reasons why it can be refused.
+
+// The graph package numbers nodes and edges in 32 bits, and takes no more than this many of each.
+const max_count = 1 << 30
+
+// A node with more weight is more costly to move. The weight has to be at least 1.
+pub data Node { value: Int, weight: Int = 1 }
+
+// Says that the node at index `from` must not exceed the one at index `to`.
+pub data Edge { from: Int, to: Int }
+
+// The first two cases hold the index of the first node or edge that's at fault.
+pub type Problem = weight_not_positive(Int) | edge_out_of_range(Int) | too_large
+
+Problem is Shown {
+  fn text(self) -> Text {
+    match self {
+      :weight_not_positive(node) => "the weight of node {node} isn't positive"
+      :edge_out_of_range(edge) => "edge {edge} names a node that doesn't exist"
+      :too_large => "there are more than {max_count} nodes or edges"
+    }
+  }
+}
+
+pub spec fn is_valid(nodes: [Node], edges: [Edge]) -> Bool {
+  nodes.size <= 1 << 30
+    and edges.size <= 1 << 30
+    and (every node in nodes { node.weight > 0 })
+    and are_in_range(edges, nodes.size)
+}
+
+pub spec fn are_in_range(edges: [Edge], node_count: Int) -> Bool {
+  every edge in edges { 0 <= edge.from < node_count and 0 <= edge.to < node_count }
+}
+
+pub fn validate(nodes: [Node], edges: [Edge]) {
+  claim succeeds == is_valid(nodes, edges)
+
+  if max(nodes.size, edges.size) > max_count { fail Problem.too_large }
+  for index, node in nodes {
+    if node.weight <= 0 { fail Problem.weight_not_positive(index) }
+  }
+
+  for index, edge in edges {
+    if not (0 <= edge.from < nodes.size and 0 <= edge.to < nodes.size) {
+      fail Problem.edge_out_of_range(index)
+    }
+  }
+}
