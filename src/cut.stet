@@ -22,6 +22,10 @@ data Arc { neighbor: u32, edge: u32, is_outgoing: Bool }
 // The height of a node that can't reach a shortage.
 const cut_off: u32 = 0xffff_ffff
 
+// These only affect speed, and were chosen by timing. They're in units of one arc visited.
+const lift_cost = 128
+const fill_reward = 1024
+
 type Flow {
   // A node's arcs are arcs[starts[node]..starts[node + 1]].
   starts: List<u32>,
@@ -34,6 +38,9 @@ type Flow {
   flows: List<Whole>,
   // Whether each flow is positive. Searches read this often, and it's much smaller than `flows`.
   is_used: List<Bool>,
+  // Heights go stale as nodes are lifted one at a time, and a surplus then wanders. Lifting uses up
+  // patience, filling a shortage earns some back, and when it runs out the heights are measured.
+  patience: Int = 0,
 }
 
 pub fn minimum_cut(take surpluses: List<Whole>, edges: [Edge]) -> Cut {
@@ -42,13 +49,7 @@ pub fn minimum_cut(take surpluses: List<Whole>, edges: [Edge]) -> Cut {
     var active = flow.measure_heights()
     if active.is_empty() { break }
 
-    // Heights go stale as nodes are lifted one at a time, so they're measured again once that has
-    // cost about as much as measuring does.
-    var work = 0
-    while not active.is_empty() and work < flow.arcs.size {
-      work += active.size * 8
-      active = flow.sweep(active)
-    }
+    while not active.is_empty() and flow.patience > 0 { active = flow.sweep(active) }
   }
 
   Cut { is_upper: flow.heights.map(height => height == cut_off), flows: take flow.flows }
@@ -108,6 +109,7 @@ fn Flow.measure_heights(edit self) -> List<u32> {
   }
 
   @next_arcs.copy_from(@starts)
+  @patience = @arcs.size
   active
 }
 
@@ -140,9 +142,11 @@ fn Flow.drain(edit self, node: u32, edit below: List<u32>) -> Bool {
     arc = @arcs[at]
     if Int(@heights[arc.neighbor]) + 1 != @heights[node] or not @is_open(arc) { continue }
 
-    was_active = @surpluses[arc.neighbor].sign() > 0
+    sign_before = @surpluses[arc.neighbor].sign()
     @push(node, arc)
-    if not was_active and @surpluses[arc.neighbor].sign() > 0 { below.push(arc.neighbor) }
+    sign_after = @surpluses[arc.neighbor].sign()
+    if sign_before < 0 and sign_after >= 0 { @patience = min(@patience + fill_reward, @arcs.size) }
+    if sign_before <= 0 and sign_after > 0 { below.push(arc.neighbor) }
     if @surpluses[node].sign() == 0 {
       @next_arcs[node] = at
       return true
@@ -174,5 +178,6 @@ fn Flow.lift(edit self, node: u32) -> Bool {
 
   @heights[node] = if lowest < @heights.size { lowest + 1 } else { cut_off }
   @next_arcs[node] = @starts[node]
+  @patience -= lift_cost + Int(@starts[node + 1] - @starts[node])
   @heights[node] != cut_off
 }

@@ -74,7 +74,10 @@ pub fn Whole.compare(self, other: Whole) -> Int {
 pub fn Whole.sign(self) -> Int {
   claim result == if @exact() < 0 { -1 } else if @exact() > 0 { 1 } else { 0 }
 
-  @compare(Whole(0))
+  match self {
+    :small(n) => Int(n > 0) - Int(n < 0)
+    :large(n) => n.value.sign()
+  }
 }
 
 pub fn Whole.abs(self) -> Whole {
