@@ -2,3 +2,25 @@
 // decrease along an edge. This is known as isotonic regression.
 
 pub module
+
+import ./src/fraction
+import ./src/input
+import ./src/squares
+
+pub type Node = input.Node
+pub type Edge = input.Edge
+pub type Problem = input.Problem
+pub type Fraction = fraction.Fraction
+
+pub data Fit {
+  // The new value of each node.
+  values: List<Fraction>,
+}
+
+// Returns the values that satisfy every edge and have the least squared error, which is the sum of
+// each node's weight times the square of the distance that it moves.
+pub fn least_squares(nodes: [Node], edges: [Edge]) -> Fit fails Problem {
+  input.validate(nodes, edges)
+  solution = squares.solve(nodes, edges)
+  Fit { values: take solution.values }
+}

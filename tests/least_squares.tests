@@ -1,0 +1,57 @@
+import isotonic { Edge, Node, least_squares }
+import ./helpers { arrows, chain, shown, unweighted, weighted }
+import ./model { LargeNode, Pairs, Ratio, SmallNode, node_count }
+
+test "only the nodes that conflict are pooled" {
+  expect shown(least_squares(unweighted([1, 5, 2, 9]), chain(4))) == "1 7/2 7/2 9"
+}
+
+test "a heavy node moves less" {
+  expect shown(least_squares(weighted([(10, 9), (0, 1)]), chain(2))) == "9 9"
+}
+
+test "a pool takes in a neighbor that it comes to conflict with" {
+  expect shown(least_squares(unweighted([4, 5, 0, 8]), chain(4))) == "3 3 3 8"
+}
+
+test "a node that's pulled down frees its other successor" {
+  expect shown(least_squares(unweighted([10, 6, 0]), arrows([(0, 1), (0, 2)]))) == "5 6 5"
+}
+
+test "nodes on a cycle get equal values" {
+  edges = arrows([(0, 1), (1, 2), (2, 0), (2, 3)])
+  expect shown(least_squares(unweighted([1, 2, 4, 9]), edges)) == "7/3 7/3 7/3 9"
+}
+
+test "a graph may be empty, or have loops and repeated edges" {
+  expect shown(least_squares([], [])) == ""
+  expect shown(least_squares(unweighted([3, 0]), arrows([(0, 0), (0, 1), (0, 1)]))) == "3/2 3/2"
+}
+
+test "the largest numbers are exact" {
+  (low, high) = (Int.min_value(), Int.max_value())
+  expect shown(least_squares(weighted([(high, high), (low, high)]), chain(2))) == "-1/2 -1/2"
+
+  fit = least_squares(weighted([(high, high), (high, high), (high, high), (low, 1)]), chain(4))
+  expect "{fit.values[3]}" == "255211775190703847532967351315842727939/27670116110564327422"
+}
+
+test "bad input is refused" {
+  expect least_squares(weighted([(1, 0)]), []) fails :weight_not_positive(0)
+  expect least_squares(unweighted([1]), chain(2)) fails :edge_out_of_range(0)
+}
+
+fn expect_as_model(nodes: [Node], edges: [Edge]) {
+  fit = least_squares(nodes, edges)
+  for node, value in model.least_squares_values(nodes, edges) {
+    expect Ratio.of(fit.values[node]).compare(value) == 0
+  }
+}
+
+test "small numbers agree with the formula" (nodes: [SmallNode; node_count], pairs: Pairs) {
+  expect_as_model(nodes.map(drawn => drawn.node()), model.edges_of(pairs))
+}
+
+test "large numbers agree with the formula" (nodes: [LargeNode; node_count], pairs: Pairs) {
+  expect_as_model(nodes.map(drawn => drawn.node()), model.edges_of(pairs))
+}
