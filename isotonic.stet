@@ -3,6 +3,7 @@
 
 pub module
 
+import ./src/fit
 import ./src/fraction
 import ./src/input
 import ./src/squares
@@ -11,16 +12,13 @@ pub type Node = input.Node
 pub type Edge = input.Edge
 pub type Problem = input.Problem
 pub type Fraction = fraction.Fraction
-
-pub data Fit {
-  // The new value of each node.
-  values: List<Fraction>,
-}
+pub type Fit = fit.Fit
+pub type Block = fit.Block
 
 // Returns the values that satisfy every edge and have the least squared error, which is the sum of
 // each node's weight times the square of the distance that it moves.
 pub fn least_squares(nodes: [Node], edges: [Edge]) -> Fit fails Problem {
   input.validate(nodes, edges)
   solution = squares.solve(nodes, edges)
-  Fit { values: take solution.values }
+  fit.with_blocks(take solution.values, edges)
 }

@@ -1,0 +1,54 @@
+import isotonic { Block, Edge, Fit, Fraction, least_squares }
+import ./helpers { arrows, chain, unweighted }
+import ./model { Pairs, Ratio, SmallNode, node_count }
+
+test "a block lists its nodes and the edges that bind them" {
+  fit = least_squares(unweighted([1, 5, 2, 9]), chain(4))
+  expect fit.block_of == [0, 1, 1, 2]
+  expect fit.blocks == [
+    Block { value: Fraction(1), nodes: [0], edges: [] },
+    Block { value: Fraction(7, 2), nodes: [1, 2], edges: [1] },
+    Block { value: Fraction(9), nodes: [3], edges: [] },
+  ]
+}
+
+test "equal values share a block only if edges join them" {
+  expect least_squares(unweighted([5, 5, 5]), arrows([(2, 0)])).block_of == [0, 1, 0]
+}
+
+// Works the blocks out from the values, by passing the lowest index along every level edge.
+fn expect_right_blocks(fit: Fit, edges: [Edge]) {
+  level_edges = List
+    .filled_by(edges.size, index => index)
+    .filter(index => fit.values[edges[index].from] == fit.values[edges[index].to])
+
+  var firsts = List.filled_by(node_count, node => node)
+  for _ in 0..node_count {
+    for index in level_edges {
+      first = min(firsts[edges[index].from], firsts[edges[index].to])
+      firsts[edges[index].from] = first
+      firsts[edges[index].to] = first
+    }
+  }
+
+  all = List.filled_by(node_count, node => node)
+  leaders = all.filter(node => firsts[node] == node)
+  expect fit.block_of.map(block => leaders[block]) == firsts
+  expect fit.blocks == leaders.map(leader => Block {
+    value: fit.values[leader],
+    nodes: all.filter(node => firsts[node] == leader),
+    edges: level_edges.filter(index => firsts[edges[index].from] == leader),
+  })
+}
+
+test "by squared error, each block takes its weighted mean" (
+  drawn: [SmallNode; node_count],
+  pairs: Pairs,
+) {
+  (nodes, edges) = (drawn.map(each => each.node()), model.edges_of(pairs))
+  fit = least_squares(nodes, edges)
+  expect_right_blocks(fit, edges)
+  for block in fit.blocks {
+    expect Ratio.of(block.value).compare(model.mean(nodes, node => block.nodes.has(node))) == 0
+  }
+}
