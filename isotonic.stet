@@ -6,6 +6,7 @@ pub module
 import ./src/fit
 import ./src/fraction
 import ./src/input
+import ./src/minimax
 import ./src/squares
 
 pub type Node = input.Node
@@ -20,5 +21,12 @@ pub type Block = fit.Block
 pub fn least_squares(nodes: [Node], edges: [Edge]) -> Fit fails Problem {
   input.validate(nodes, edges)
   solution = squares.solve(nodes, edges)
-  fit.with_blocks(take solution.values, edges)
+  fit.describe(nodes, edges, take solution.values)
+}
+
+// Returns values that satisfy every edge and have the least worst change, where a node's change is
+// its weight times the distance that it moves. A node that conflicts with no other keeps its value.
+pub fn least_worst_change(nodes: [Node], edges: [Edge]) -> Fit fails Problem {
+  input.validate(nodes, edges)
+  fit.describe(nodes, edges, minimax.solve(nodes, edges))
 }

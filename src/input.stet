@@ -1,10 +1,18 @@
 // What a caller gives, and the reasons why it can be refused.
 
+import ./fraction { Fraction }
+import ./whole { Whole }
+
 // The graph package numbers nodes and edges in 32 bits, and takes no more than this many of each.
 const max_count = 1 << 30
 
 // A node with more weight is more costly to move. The weight has to be at least 1.
 pub data Node { value: Int, weight: Int = 1 }
+
+// A node's weight times how far it is above a level, times the level's denominator.
+pub fn pull(node: Node, level: Fraction) -> Whole {
+  Whole(node.value).mul(level.bottom).sub(level.top).mul(Whole(node.weight))
+}
 
 // Says that the node at index `from` must not exceed the one at index `to`.
 pub data Edge { from: Int, to: Int }

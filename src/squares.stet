@@ -6,7 +6,7 @@
 
 import ./cut { minimum_cut }
 import ./fraction { Fraction }
-import ./input { Edge, Node }
+import ./input { Edge, Node, pull }
 import ./part { Part }
 import ./whole { Whole }
 
@@ -26,7 +26,7 @@ pub fn solve(nodes: [Node], edges: [Edge]) -> Solution {
     if part.edges.all(edge => members[edge.from].value <= members[edge.to].value) { continue }
 
     mean = weighted_mean(members)
-    cut = minimum_cut(members.map(node => surplus(node, mean)), part.edges)
+    cut = minimum_cut(members.map(node => pull(node, mean)), part.edges)
     if cut.is_upper.has(false) {
       pending.append(part.split(edge => cut.is_upper[edge.from] == cut.is_upper[edge.to]))
     } else {
@@ -46,9 +46,4 @@ fn weighted_mean(nodes: [Node]) -> Fraction {
   }
 
   Fraction.of_wholes(total, weight)
-}
-
-// How hard a node pulls upward from a level, times the level's denominator.
-fn surplus(node: Node, level: Fraction) -> Whole {
-  Whole(node.value).mul(level.bottom).sub(level.top).mul(Whole(node.weight))
 }

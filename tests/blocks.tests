@@ -1,4 +1,4 @@
-import isotonic { Block, Edge, Fit, Fraction, least_squares }
+import isotonic { Block, Edge, Fit, Fraction, least_squares, least_worst_change }
 import ./helpers { arrows, chain, unweighted }
 import ./model { Pairs, Ratio, SmallNode, node_count }
 
@@ -51,4 +51,12 @@ test "by squared error, each block takes its weighted mean" (
   for block in fit.blocks {
     expect Ratio.of(block.value).compare(model.mean(nodes, node => block.nodes.has(node))) == 0
   }
+}
+
+test "by worst change, blocks are found in the same way" (
+  drawn: [SmallNode; node_count],
+  pairs: Pairs,
+) {
+  edges = model.edges_of(pairs)
+  expect_right_blocks(least_worst_change(drawn.map(each => each.node()), edges), edges)
 }

@@ -63,6 +63,38 @@ pub fn least_squares_values(nodes: [Node], edges: [Edge]) -> List<Ratio> {
   })
 }
 
+// Whether edges lead from one node to another, or they're the same node.
+pub fn leads_to(edges: [Edge], from: Int, to: Int) -> Bool {
+  var is_reached = List.filled_by(node_count, node => node == from)
+  for _ in 0..node_count {
+    for edge in edges {
+      if is_reached[edge.from] { is_reached[edge.to] = true }
+    }
+  }
+
+  is_reached[to]
+}
+
+// A node's weight times its distance from a value.
+pub fn change(node: Node, value: Ratio) -> Ratio {
+  distance = value.bottom.mul_int(node.value).sub(value.top).abs()
+  Ratio { top: distance.mul_int(node.weight), bottom: value.bottom }
+}
+
+// The most that any two nodes in the wrong order have to change to meet at their weighted mean.
+pub fn least_worst_change(nodes: [Node], edges: [Edge]) -> Ratio {
+  var changes = List<Ratio>()
+  for from in 0..node_count {
+    for to in 0..node_count {
+      if nodes[from].value >= nodes[to].value and leads_to(edges, from, to) {
+        changes.push(change(nodes[to], mean(nodes, node => node == from or node == to)))
+      }
+    }
+  }
+
+  extreme(changes, 1)
+}
+
 // Returns the greatest if the direction is 1, and the least if it's -1.
 fn extreme(ratios: [Ratio], direction: Int) -> Ratio {
   var best = 0

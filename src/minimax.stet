@@ -1,0 +1,95 @@
+// Finds a fit whose worst change is as small as it can be. A node's change is its weight times the
+// distance that it moves.
+//
+// Two nodes conflict if edges lead from one to the other and the first has the greater value. They
+// at least have to meet, and the least worst change is what the costliest such meeting takes. Many
+// fits are that good, so this picks one that leaves alone what it can.
+
+import ./fraction { Fraction }
+import ./input { Edge, Node }
+import ./part { Part }
+import ./reach { Reach }
+import ./whole { Whole }
+
+// A fraction that isn't in lowest terms, since most of these are only compared and then dropped.
+data Ratio { top: Whole, bottom: Whole }
+
+fn Ratio.exceeds(self, other: Ratio) -> Bool {
+  @top.mul(other.bottom).compare(other.top.mul(@bottom)) > 0
+}
+
+pub fn solve(nodes: [Node], edges: [Edge]) -> List<Fraction> {
+  // No node ends up above the greatest value that leads to it, or below the least that it leads to.
+  ceilings = Reach.downward(nodes.size, edges)
+    .best((a, b) => nodes[a].value > nodes[b].value)
+    .map(node => nodes[node].value)
+  floors = Reach.upward(nodes.size, edges)
+    .best((a, b) => nodes[a].value < nodes[b].value)
+    .map(node => nodes[node].value)
+
+  // So an edge can only bind if it's on the way between two nodes that conflict. Each group that
+  // such edges join is fitted by itself, and a large conflict in one doesn't loosen the others.
+  var values = nodes.map(node => Fraction(node.value))
+  groups = Part.of_all(nodes.size, edges).split(edge => ceilings[edge.from] > floors[edge.to])
+  for group in groups {
+    if group.edges.is_empty() { continue }
+
+    members = group.node_ids.map(id => nodes[id])
+    downward = Reach.downward(members.size, group.edges)
+    allowance = least_allowance(members, downward)
+    (lows, highs) = (shifted(members, allowance, -1), shifted(members, allowance, 1))
+    lifters = downward.best((a, b) => lows[a].exceeds(lows[b]))
+    limiters = Reach.upward(members.size, group.edges).best((a, b) => highs[b].exceeds(highs[a]))
+
+    // Each of these three never decreases along an edge, so neither does their median.
+    for node, id in group.node_ids {
+      middle = Ratio { top: Whole(floors[id]).add(Whole(ceilings[id])), bottom: Whole(2) }
+      value = clamped(middle, lows[lifters[node]], highs[limiters[node]])
+      values[id] = Fraction.of_wholes(value.top, value.bottom)
+    }
+  }
+
+  values
+}
+
+// This is Newton's method. Each round lets every node drop as far as the allowance so far permits,
+// pairs each node with the one below it that's then the highest, and raises the allowance to what
+// the costliest of those pairs needs. A few rounds are usually enough.
+fn least_allowance(nodes: [Node], downward: Reach) -> Fraction {
+  var allowance = Ratio { top: Whole(0), bottom: Whole(1) }
+  loop {
+    reduced = Fraction.of_wholes(allowance.top, allowance.bottom)
+    lows = shifted(nodes, reduced, -1)
+    var has_grown = false
+    for node, lifter in downward.best((a, b) => lows[a].exceeds(lows[b])) {
+      needed = cost_of_meeting(nodes[lifter], nodes[node])
+      if needed.exceeds(allowance) {
+        allowance = needed
+        has_grown = true
+      }
+    }
+
+    if not has_grown { return reduced }
+  }
+}
+
+// The change to each of two nodes when they meet at their weighted mean. It's only positive if the
+// first has the greater value.
+fn cost_of_meeting(first: Node, second: Node) -> Ratio {
+  gap = Whole(first.value).sub(Whole(second.value))
+  (a, b) = (Whole(first.weight), Whole(second.weight))
+  Ratio { top: gap.mul(a).mul(b), bottom: a.add(b) }
+}
+
+// Where each node would be after a change of this size, downward for -1 and upward for 1.
+fn shifted(nodes: [Node], change: Fraction, direction: Int) -> List<Ratio> {
+  shift = change.top.mul(Whole(direction))
+  nodes.map(node => {
+    bottom = change.bottom.mul(Whole(node.weight))
+    Ratio { top: Whole(node.value).mul(bottom).add(shift), bottom }
+  })
+}
+
+fn clamped(value: Ratio, low: Ratio, high: Ratio) -> Ratio {
+  if low.exceeds(value) { low } else if value.exceeds(high) { high } else { value }
+}

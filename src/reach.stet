@@ -1,0 +1,41 @@
+// Finds, for every node at once, the best node that it leads to or that leads to it.
+
+import graph
+import ./input { Edge }
+
+pub type Reach { graph: graph.Graph, components: graph.Components }
+
+// Each node reaches itself, and the nodes that it must not exceed.
+pub fn Reach.upward(node_count: Size, edges: [Edge]) -> Reach {
+  Reach.along(node_count, edges.map(edge => (edge.from, edge.to)))
+}
+
+// Each node reaches itself, and the nodes that must not exceed it.
+pub fn Reach.downward(node_count: Size, edges: [Edge]) -> Reach {
+  Reach.along(node_count, edges.map(edge => (edge.to, edge.from)))
+}
+
+fn Reach.along(node_count: Size, steps: [(Int, Int)]) -> Reach {
+  links = graph.Graph.from_edges(node_count, steps) else panic("the edges have been validated")
+  Reach { components: links.strongly_connected_components(), graph: links }
+}
+
+// Returns, for each node, one of the best nodes that it reaches. It takes linear time.
+pub fn Reach.best(self, is_better: fn(Int, Int) -> Bool) -> List<Int> {
+  var bests = List.filled_by(@graph.node_count, node => node)
+
+  // A component comes after all those that it reaches, and its members all reach the same nodes.
+  for component in 0..@components.count {
+    members = @components.members(component)
+    var best = Int(members[0])
+    for member in members {
+      for next in @graph.successors(member) {
+        if is_better(bests[next], best) { best = bests[next] }
+      }
+    }
+
+    for member in members { bests[member] = best }
+  }
+
+  bests
+}

@@ -1,0 +1,72 @@
+import isotonic { Edge, Fraction, Node, least_squares, least_worst_change }
+import ./helpers { arrows, chain, shown, unweighted, weighted }
+import ./model { LargeNode, Pairs, Ratio, SmallNode, node_count }
+
+test "an outlier is met halfway, however many nodes it's up against" {
+  nodes = unweighted([12, 0, 0, 0])
+  fit = least_worst_change(nodes, chain(4))
+  expect shown(fit) == "6 6 6 6" and fit.worst_change == Fraction(6)
+  expect least_squares(nodes, chain(4)).worst_change == Fraction(9)
+}
+
+test "the costliest conflict needn't be the widest" {
+  fit = least_worst_change(weighted([(20, 1), (10, 5), (0, 5)]), chain(3))
+  expect shown(fit) == "5 5 5" and fit.worst_change == Fraction(25)
+}
+
+test "a large conflict doesn't loosen a small one further along" {
+  nodes = weighted([(10, 9), (0, 1), (50, 1), (9000, 1), (1000, 1)])
+  expect shown(least_worst_change(nodes, chain(5))) == "9 9 50 5000 5000"
+}
+
+test "nodes on a cycle get equal values" {
+  edges = arrows([(0, 1), (1, 2), (2, 0), (2, 3)])
+  expect shown(least_worst_change(unweighted([1, 2, 4, 9]), edges)) == "5/2 5/2 5/2 9"
+}
+
+test "a graph may be empty, or have loops and repeated edges" {
+  expect least_worst_change([], []).worst_change == Fraction(0)
+  edges = arrows([(0, 0), (0, 1), (0, 1)])
+  expect shown(least_worst_change(unweighted([3, 0]), edges)) == "3/2 3/2"
+}
+
+test "the largest numbers are exact" {
+  (low, high) = (Int.min_value(), Int.max_value())
+  fit = least_worst_change(weighted([(high, high), (low, high)]), chain(2))
+  expect shown(fit) == "-1/2 -1/2"
+  expect "{fit.worst_change}" == "170141183460469231704017187605319778305/2"
+}
+
+test "bad input is refused" {
+  expect least_worst_change(weighted([(1, 0)]), []) fails :weight_not_positive(0)
+  expect least_worst_change(unweighted([1]), chain(2)) fails :edge_out_of_range(0)
+}
+
+fn expect_as_model(nodes: [Node], edges: [Edge]) {
+  fit = least_worst_change(nodes, edges)
+  least = model.least_worst_change(nodes, edges)
+  expect Ratio.of(fit.worst_change).compare(least) == 0
+  expect edges.all(edge => fit.values[edge.from].compare(fit.values[edge.to]) <= 0)
+
+  all = List.filled_by(node_count, node => node)
+  for node, value in fit.values {
+    expect model.change(nodes[node], Ratio.of(value)).compare(least) <= 0
+
+    // It only moves toward a node that it conflicts with, and never past all of those.
+    expect all.any(other => {
+      model.leads_to(edges, other, node) and value.compare(Fraction(nodes[other].value)) <= 0
+    })
+
+    expect all.any(other => {
+      model.leads_to(edges, node, other) and value.compare(Fraction(nodes[other].value)) >= 0
+    })
+  }
+}
+
+test "small numbers agree with the formula" (nodes: [SmallNode; node_count], pairs: Pairs) {
+  expect_as_model(nodes.map(drawn => drawn.node()), model.edges_of(pairs))
+}
+
+test "large numbers agree with the formula" (nodes: [LargeNode; node_count], pairs: Pairs) {
+  expect_as_model(nodes.map(drawn => drawn.node()), model.edges_of(pairs))
+}
