@@ -3,10 +3,12 @@
 
 pub module
 
+import ./src/checks
 import ./src/fit
 import ./src/fraction
 import ./src/input
 import ./src/minimax
+import ./src/rules
 import ./src/squares
 
 pub type Node = input.Node
@@ -19,14 +21,28 @@ pub type Block = fit.Block
 // Returns the values that satisfy every edge and have the least squared error, which is the sum of
 // each node's weight times the square of the distance that it moves.
 pub fn least_squares(nodes: [Node], edges: [Edge]) -> Fit fails Problem {
+  claim succeeds == input.is_valid(nodes, edges)
+  claim if succeeds {
+    result.values.size == nodes.size and rules.satisfies(result.values, edges)
+  }
+
   input.validate(nodes, edges)
   solution = squares.solve(nodes, edges)
-  fit.describe(nodes, edges, take solution.values)
+  answer = fit.describe(nodes, edges, take solution.values)
+  if not checks.edges_hold(answer.values, edges) { panic("the fit breaks an edge") }
+  answer
 }
 
 // Returns values that satisfy every edge and have the least worst change, where a node's change is
 // its weight times the distance that it moves. A node that conflicts with no other keeps its value.
 pub fn least_worst_change(nodes: [Node], edges: [Edge]) -> Fit fails Problem {
+  claim succeeds == input.is_valid(nodes, edges)
+  claim if succeeds {
+    result.values.size == nodes.size and rules.satisfies(result.values, edges)
+  }
+
   input.validate(nodes, edges)
-  fit.describe(nodes, edges, minimax.solve(nodes, edges))
+  answer = fit.describe(nodes, edges, minimax.solve(nodes, edges))
+  if not checks.edges_hold(answer.values, edges) { panic("the fit breaks an edge") }
+  answer
 }
