@@ -41,8 +41,18 @@ pub fn least_worst_change(nodes: [Node], edges: [Edge]) -> Fit fails Problem {
     result.values.size == nodes.size and rules.satisfies(result.values, edges)
   }
 
+  claim if succeeds {
+    rules.no_change_exceeds(result.worst_change, nodes, result.values)
+  }
+
+  claim if succeeds { rules.is_unavoidable(result.worst_change, nodes, edges) }
+
   input.validate(nodes, edges)
-  answer = fit.describe(nodes, edges, minimax.solve(nodes, edges))
+  solution = minimax.solve(nodes, edges)
+  answer = fit.describe(nodes, edges, take solution.values)
   if not checks.edges_hold(answer.values, edges) { panic("the fit breaks an edge") }
+  is_least = checks.no_change_exceeds(answer.worst_change, nodes, answer.values)
+    and checks.is_forced(answer.worst_change, nodes, edges, solution.path)
+  if not is_least { panic("the fit's worst change isn't the least") }
   answer
 }

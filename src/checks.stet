@@ -1,9 +1,12 @@
 // Checks of an answer, which run on every call. The searches that find an answer aren't proved, but
 // these are, so a bug in a search is a panic and never a wrong answer.
 
+part proofs/worst_change
+
 import ./fraction { Fraction }
-import ./input { Edge, are_in_range }
-import ./rules
+import ./input { Edge, Node, are_in_range, is_valid, pull }
+import ./rules { Rival }
+import ./whole { Whole }
 
 pub fn edges_hold(values: [Fraction], edges: [Edge]) -> Bool {
   proved require are_in_range(edges, values.size)
@@ -11,4 +14,46 @@ pub fn edges_hold(values: [Fraction], edges: [Edge]) -> Bool {
   claim result == rules.satisfies(values, edges)
 
   edges.all(edge => values[edge.from].compare(values[edge.to]) <= 0)
+}
+
+pub fn no_change_exceeds(limit: Fraction, nodes: [Node], values: [Fraction]) -> Bool {
+  proved require every node in nodes { node.weight > 0 }
+
+  claim result == rules.no_change_exceeds(limit, nodes, values)
+
+  if values.size != nodes.size { return false }
+  for index, value in values {
+    change = pull(nodes[index], value).abs()
+    prove change.exact() == rules.change(nodes[index], value.top.exact(), value.bottom.exact())
+    if change.mul(limit.bottom).compare(limit.top.mul(value.bottom)) > 0 { return false }
+  }
+
+  true
+}
+
+// Whether `path`, which lists edges by index, leads between two nodes that can't meet with changes
+// of less than `worst`. A worst change of 0 needs no path.
+pub fn is_forced(worst: Fraction, nodes: [Node], edges: [Edge], path: [Int]) -> Bool {
+  proved require is_valid(nodes, edges)
+
+  claim if result { rules.is_unavoidable(worst, nodes, edges) }
+
+  if worst.top.sign() == 0 { return true }
+  if path.is_empty() or not path.all(step => 0 <= step < edges.size) { return false }
+
+  from = edges[path[0]].from
+  var to = from
+  for at, step in path {
+    invariant 0 <= to < nodes.size and rules.is_path(path[..at], edges, from, to)
+
+    if edges[step].from != to { return false }
+    to = edges[step].to
+  }
+
+  gap = Whole(nodes[from].value).sub(Whole(nodes[to].value))
+  (a, b) = (Whole(nodes[from].weight), Whole(nodes[to].weight))
+  if gap.mul(a).mul(b).mul(worst.bottom).compare(worst.top.mul(a.add(b))) < 0 { return false }
+
+  proof conflict_is_unavoidable(worst, nodes, edges, path, from, to)
+  true
 }

@@ -5,3 +5,21 @@ test "a broken edge is caught" {
   expect edges_hold([Fraction(1, 2), Fraction(1, 2)], one_edge)
   expect not edges_hold([Fraction(1, 2), Fraction(1, 3)], one_edge)
 }
+
+const crossed = [Node { value: 8, weight: 3 }, Node { value: 0 }]
+
+test "a change beyond the stated worst is caught, in either direction" {
+  expect no_change_exceeds(Fraction(6), crossed, [Fraction(6), Fraction(6)])
+  expect not no_change_exceeds(Fraction(6), crossed, [Fraction(5), Fraction(5)])
+  expect not no_change_exceeds(Fraction(6), crossed, [Fraction(7), Fraction(7)])
+  expect not no_change_exceeds(Fraction(6), crossed, [Fraction(6)])
+}
+
+test "a worst change is only accepted with a conflict that forces it" {
+  expect is_forced(Fraction(6), crossed, one_edge, [0])
+  expect not is_forced(Fraction(61, 10), crossed, one_edge, [0])
+  expect not is_forced(Fraction(6), crossed, [Edge { from: 1, to: 0 }], [0])
+  expect not is_forced(Fraction(6), crossed, one_edge, [])
+  expect not is_forced(Fraction(6), crossed, one_edge, [1])
+  expect not is_forced(Fraction(6), crossed, one_edge, [0, 0])
+}

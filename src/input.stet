@@ -11,6 +11,8 @@ pub data Node { value: Int, weight: Int = 1 }
 
 // A node's weight times how far it is above a level, times the level's denominator.
 pub fn pull(node: Node, level: Fraction) -> Whole {
+  claim result.exact() == node.weight * (node.value * level.bottom.exact() - level.top.exact())
+
   Whole(node.value).mul(level.bottom).sub(level.top).mul(Whole(node.weight))
 }
 

@@ -5,6 +5,7 @@
 // at least have to meet, and the least worst change is what the costliest such meeting takes. Many
 // fits are that good, so this picks one that leaves alone what it can.
 
+import graph
 import ./fraction { Fraction }
 import ./input { Edge, Node }
 import ./part { Part }
@@ -18,7 +19,16 @@ fn Ratio.exceeds(self, other: Ratio) -> Bool {
   @top.mul(other.bottom).compare(other.top.mul(@bottom)) > 0
 }
 
-pub fn solve(nodes: [Node], edges: [Edge]) -> List<Fraction> {
+// Two nodes, and the change that it takes for them to meet.
+data Conflict { from: Int, to: Int, cost: Fraction }
+
+pub data Solution {
+  values: List<Fraction>,
+  // The indexes of edges that lead through the costliest conflict, if there's any conflict.
+  path: List<Int>,
+}
+
+pub fn solve(nodes: [Node], edges: [Edge]) -> Solution {
   // No node ends up above the greatest value that leads to it, or below the least that it leads to.
   ceilings = Reach.downward(nodes.size, edges)
     .best((a, b) => nodes[a].value > nodes[b].value)
@@ -30,14 +40,20 @@ pub fn solve(nodes: [Node], edges: [Edge]) -> List<Fraction> {
   // So an edge can only bind if it's on the way between two nodes that conflict. Each group that
   // such edges join is fitted by itself, and a large conflict in one doesn't loosen the others.
   var values = nodes.map(node => Fraction(node.value))
+  var worst = Fraction(0), path = List<Int>()
   groups = Part.of_all(nodes.size, edges).split(edge => ceilings[edge.from] > floors[edge.to])
   for group in groups {
     if group.edges.is_empty() { continue }
 
     members = group.node_ids.map(id => nodes[id])
     downward = Reach.downward(members.size, group.edges)
-    allowance = least_allowance(members, downward)
-    (lows, highs) = (shifted(members, allowance, -1), shifted(members, allowance, 1))
+    conflict = costliest_conflict(members, downward)
+    if conflict.cost.compare(worst) > 0 {
+      worst = conflict.cost
+      path = path_through(conflict, group)
+    }
+
+    (lows, highs) = (shifted(members, conflict.cost, -1), shifted(members, conflict.cost, 1))
     lifters = downward.best((a, b) => lows[a].exceeds(lows[b]))
     limiters = Reach.upward(members.size, group.edges).best((a, b) => highs[b].exceeds(highs[a]))
 
@@ -49,28 +65,37 @@ pub fn solve(nodes: [Node], edges: [Edge]) -> List<Fraction> {
     }
   }
 
-  values
+  Solution { values, path }
 }
 
 // This is Newton's method. Each round lets every node drop as far as the allowance so far permits,
 // pairs each node with the one below it that's then the highest, and raises the allowance to what
 // the costliest of those pairs needs. A few rounds are usually enough.
-fn least_allowance(nodes: [Node], downward: Reach) -> Fraction {
-  var allowance = Ratio { top: Whole(0), bottom: Whole(1) }
+fn costliest_conflict(nodes: [Node], downward: Reach) -> Conflict {
+  var allowance = Ratio { top: Whole(0), bottom: Whole(1) }, from = 0, to = 0
   loop {
-    reduced = Fraction.of_wholes(allowance.top, allowance.bottom)
-    lows = shifted(nodes, reduced, -1)
+    cost = Fraction.of_wholes(allowance.top, allowance.bottom)
+    lows = shifted(nodes, cost, -1)
     var has_grown = false
     for node, lifter in downward.best((a, b) => lows[a].exceeds(lows[b])) {
       needed = cost_of_meeting(nodes[lifter], nodes[node])
       if needed.exceeds(allowance) {
-        allowance = needed
+        (allowance, from, to) = (needed, lifter, node)
         has_grown = true
       }
     }
 
-    if not has_grown { return reduced }
+    if not has_grown { return Conflict { from, to, cost } }
   }
+}
+
+fn path_through(conflict: Conflict, group: Part) -> List<Int> {
+  steps = group.edges.map(edge => (edge.from, edge.to))
+  network =
+    graph.Network.from_edges(group.node_ids.size, steps) else panic("the edges have been validated")
+  path = network.shortest_path(conflict.from, conflict.to, List.filled(steps.size, u32(1)))
+    else panic("edges lead through a conflict")
+  path.edges.map(index => group.edge_ids[index])
 }
 
 // The change to each of two nodes when they meet at their weighted mean. It's only positive if the

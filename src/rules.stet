@@ -1,11 +1,47 @@
 // What a right answer is, in the terms that the claims use. None of this is ever run.
 
 import ./fraction { Fraction }
-import ./input { Edge, are_in_range }
+import ./input { Edge, Node, are_in_range }
 
 pub spec fn satisfies(values: [Fraction], edges: [Edge]) -> Bool {
   are_in_range(edges, values.size)
     and every edge in edges { values[edge.from].is_at_most(values[edge.to]) }
+}
+
+// Any other values for the nodes. They're fractions of any size, written over one denominator, so
+// that a node's value is units[node] / scale.
+pub spec data Rival { units: List<Int>, scale: Int }
+
+pub spec fn Rival.is_allowed(self, node_count: Int, edges: [Edge]) -> Bool {
+  @scale > 0
+    and @units.size == node_count
+    and are_in_range(edges, node_count)
+    and every edge in edges { @units[edge.from] <= @units[edge.to] }
+}
+
+// A node's weight times its distance from top / bottom, times bottom.
+pub spec fn change(node: Node, top: Int, bottom: Int) -> Int {
+  node.weight * max(top - node.value * bottom, node.value * bottom - top)
+}
+
+pub spec fn no_change_exceeds(limit: Fraction, nodes: [Node], values: [Fraction]) -> Bool {
+  values.size == nodes.size and every index, value in values {
+    change(nodes[index], value.top.exact(), value.bottom.exact()) * limit.bottom.exact()
+      <= limit.top.exact() * value.bottom.exact()
+  }
+}
+
+pub spec fn Rival.changes_less_than(self, limit: Fraction, nodes: [Node]) -> Bool {
+  limit.top.exact() > 0 and @units.size == nodes.size and every index, node in nodes {
+    change(node, @units[index], @scale) * limit.bottom.exact() < limit.top.exact() * @scale
+  }
+}
+
+// Whether all values that satisfy the edges have a worst change of at least this much.
+pub spec fn is_unavoidable(worst: Fraction, nodes: [Node], edges: [Edge]) -> Bool {
+  every rival: Rival {
+    if rival.is_allowed(nodes.size, edges) { not rival.changes_less_than(worst, nodes) }
+  }
 }
 
 // Whether the edges with these indexes lead from one node to another, one after the other.

@@ -1,0 +1,67 @@
+// Why one conflict shows that a worst change can't be avoided.
+
+part of checks
+
+proof fn conflict_is_unavoidable(
+  worst: Fraction,
+  nodes: [Node],
+  edges: [Edge],
+  path: [Int],
+  from: Int,
+  to: Int,
+) {
+  require is_valid(nodes, edges), 0 <= from < nodes.size, 0 <= to < nodes.size
+  require rules.is_path(path, edges, from, to), costs_at_least(worst, nodes[from], nodes[to])
+
+  claim rules.is_unavoidable(worst, nodes, edges)
+
+  prove every rival: Rival {
+    if rival.is_allowed(nodes.size, edges) { not rival.changes_less_than(worst, nodes) }
+  } by {
+    rival_follows_path(rival, edges, path, from, to)
+    one_must_move(worst, nodes[from], nodes[to], rival.units[from], rival.units[to], rival.scale)
+  }
+}
+
+spec fn costs_at_least(worst: Fraction, first: Node, second: Node) -> Bool {
+  (first.value - second.value) * first.weight * second.weight * worst.bottom.exact()
+    >= worst.top.exact() * (first.weight + second.weight)
+}
+
+proof fn rival_follows_path(rival: Rival, edges: [Edge], steps: [Int], from: Int, to: Int) {
+  require rival.is_allowed(rival.units.size, edges), rules.is_path(steps, edges, from, to)
+  require 0 <= from < rival.units.size, 0 <= to < rival.units.size
+
+  claim rival.units[from] <= rival.units[to]
+
+  if steps.last() is some(last) {
+    rival_follows_path(rival, edges, steps[..steps.size - 1], from, edges[last].from)
+  }
+}
+
+// If the first node ends up at low / scale and the second at high / scale, then between them they
+// have moved the whole gap.
+proof fn one_must_move(
+  worst: Fraction,
+  first: Node,
+  second: Node,
+  low: Int,
+  high: Int,
+  scale: Int,
+) {
+  require first.weight > 0, second.weight > 0, scale > 0, low <= high
+  require costs_at_least(worst, first, second)
+
+  claim rules.change(first, low, scale) * worst.bottom.exact() >= worst.top.exact() * scale
+    or rules.change(second, high, scale) * worst.bottom.exact() >= worst.top.exact() * scale
+
+  (p, q) = (worst.top.exact(), worst.bottom.exact())
+  (a, b) = (first.weight, second.weight)
+  fall = max(low - first.value * scale, first.value * scale - low)
+  rise = max(high - second.value * scale, second.value * scale - high)
+  prove fall + rise >= (first.value - second.value) * scale
+  prove a * b * q > 0
+  prove (fall + rise) * (a * b * q) >= (first.value - second.value) * scale * (a * b * q)
+  prove (first.value - second.value) * a * b * q * scale >= p * (a + b) * scale
+  prove (a * fall * q) * b + (b * rise * q) * a >= (p * scale) * b + (p * scale) * a
+}
