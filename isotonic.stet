@@ -26,10 +26,16 @@ pub fn least_squares(nodes: [Node], edges: [Edge]) -> Fit fails Problem {
     result.values.size == nodes.size and rules.satisfies(result.values, edges)
   }
 
+  claim if succeeds { rules.is_closest(result.values, nodes, edges) }
+
   input.validate(nodes, edges)
   solution = squares.solve(nodes, edges)
   answer = fit.describe(nodes, edges, take solution.values)
   if not checks.edges_hold(answer.values, edges) { panic("the fit breaks an edge") }
+  if not checks.is_balanced(nodes, edges, answer.values, solution.flows) {
+    panic("the fit isn't the closest")
+  }
+
   answer
 }
 

@@ -1,7 +1,7 @@
 // Checks of an answer, which run on every call. The searches that find an answer aren't proved, but
 // these are, so a bug in a search is a panic and never a wrong answer.
 
-part proofs/worst_change
+part proofs/squares, proofs/worst_change
 
 import ./fraction { Fraction }
 import ./input { Edge, Node, are_in_range, is_valid, pull }
@@ -14,6 +14,42 @@ pub fn edges_hold(values: [Fraction], edges: [Edge]) -> Bool {
   claim result == rules.satisfies(values, edges)
 
   edges.all(edge => values[edge.from].compare(values[edge.to]) <= 0)
+}
+
+// Whether the flows hold every node in place. Each node's pull has to be what it sends out less
+// what it takes in, and flow may only run forward, along edges whose ends are level.
+pub fn is_balanced(nodes: [Node], edges: [Edge], values: [Fraction], flows: [Whole]) -> Bool {
+  proved require is_valid(nodes, edges)
+
+  claim if result { rules.is_closest(values, nodes, edges) }
+
+  if values.size != nodes.size or flows.size != edges.size { return false }
+
+  var sent = List.filled(nodes.size, Whole(0))
+  for at, edge in edges {
+    invariant sent.size == nodes.size
+    invariant every node in 0..nodes.size { sent[node].exact() == outflow(edges, flows, node, at) }
+    invariant every done in 0..at {
+      is_allowed_flow(flows[done], values[edges[done].from], values[edges[done].to])
+    }
+
+    flow = flows[at]
+    if flow.sign() < 0 or (flow.sign() > 0 and values[edge.from] != values[edge.to]) {
+      return false
+    }
+
+    sent[edge.from] = sent[edge.from].add(flow)
+    sent[edge.to] = sent[edge.to].sub(flow)
+  }
+
+  for index, node in nodes {
+    invariant every done in 0..index { exact_pull(nodes[done], values[done]) == sent[done].exact() }
+
+    if pull(node, values[index]).compare(sent[index]) != 0 { return false }
+  }
+
+  proof balanced_is_closest(nodes, edges, values, flows)
+  true
 }
 
 pub fn no_change_exceeds(limit: Fraction, nodes: [Node], values: [Fraction]) -> Bool {

@@ -23,3 +23,19 @@ test "a worst change is only accepted with a conflict that forces it" {
   expect not is_forced(Fraction(6), crossed, one_edge, [1])
   expect not is_forced(Fraction(6), crossed, one_edge, [0, 0])
 }
+
+test "values are only accepted as closest with flows that hold them in place" {
+  expect is_balanced(crossed, one_edge, [Fraction(6), Fraction(6)], [Whole(6)])
+  expect not is_balanced(crossed, one_edge, [Fraction(6), Fraction(6)], [Whole(5)])
+  expect not is_balanced(crossed, one_edge, [Fraction(6), Fraction(6)], [])
+  expect not is_balanced(crossed, one_edge, [Fraction(5), Fraction(5)], [Whole(each(5, 9))])
+
+  // These add up, but one runs along an edge with room to spare, and the other runs backward.
+  expect not is_balanced(crossed, one_edge, [Fraction(5), Fraction(9)], [Whole(9)])
+  expect not is_balanced(
+    crossed,
+    [Edge { from: 1, to: 0 }],
+    [Fraction(6), Fraction(6)],
+    [Whole(-6)],
+  )
+}

@@ -19,6 +19,37 @@ pub spec fn Rival.is_allowed(self, node_count: Int, edges: [Edge]) -> Bool {
     and every edge in edges { @units[edge.from] <= @units[edge.to] }
 }
 
+pub spec fn is_common_denominator(scale: Int, values: [Fraction]) -> Bool {
+  scale > 0 and every value in values { scale % value.bottom.exact() == 0 }
+}
+
+// The numerators of the values when they're written over a common denominator.
+pub spec fn numerators(values: [Fraction], scale: Int) -> [Int] {
+  values.map(value => value.top.exact() * (scale / value.bottom.exact()))
+}
+
+// The squared error of the values units[node] / scale, times the square of scale.
+pub spec fn squared_error(nodes: [Node], units: [Int], scale: Int) -> Int {
+  require units.size == nodes.size
+
+  range_list(0, nodes.size).sum(index => squared_change(nodes[index], units[index], scale))
+}
+
+pub spec fn squared_change(node: Node, top: Int, bottom: Int) -> Int {
+  node.weight * (top - node.value * bottom) * (top - node.value * bottom)
+}
+
+// Whether no values that satisfy the edges have a smaller squared error. Asking for a common
+// denominator leaves no rival out, since any rival can be rewritten over one.
+pub spec fn is_closest(values: [Fraction], nodes: [Node], edges: [Edge]) -> Bool {
+  values.size == nodes.size and every rival: Rival {
+    if rival.is_allowed(nodes.size, edges) and is_common_denominator(rival.scale, values) {
+      squared_error(nodes, numerators(values, rival.scale), rival.scale)
+        <= squared_error(nodes, rival.units, rival.scale)
+    }
+  }
+}
+
 // A node's weight times its distance from top / bottom, times bottom.
 pub spec fn change(node: Node, top: Int, bottom: Int) -> Int {
   node.weight * max(top - node.value * bottom, node.value * bottom - top)
