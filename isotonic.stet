@@ -27,6 +27,7 @@ pub fn least_squares(nodes: [Node], edges: [Edge]) -> Fit fails Problem {
   }
 
   claim if succeeds { rules.is_closest(result.values, nodes, edges) }
+  claim if succeeds and rules.is_in_order(nodes, edges) { rules.is_unchanged(result.values, nodes) }
 
   input.validate(nodes, edges)
   solution = squares.solve(nodes, edges)
@@ -36,6 +37,7 @@ pub fn least_squares(nodes: [Node], edges: [Edge]) -> Fit fails Problem {
     panic("the fit isn't the closest")
   }
 
+  proof rules.closest_leaves_order_alone(answer.values, nodes, edges)
   answer
 }
 
@@ -52,6 +54,7 @@ pub fn least_worst_change(nodes: [Node], edges: [Edge]) -> Fit fails Problem {
   }
 
   claim if succeeds { rules.is_unavoidable(result.worst_change, nodes, edges) }
+  claim if succeeds and rules.is_in_order(nodes, edges) { rules.is_unchanged(result.values, nodes) }
 
   input.validate(nodes, edges)
   solution = minimax.solve(nodes, edges)
@@ -60,5 +63,6 @@ pub fn least_worst_change(nodes: [Node], edges: [Edge]) -> Fit fails Problem {
   is_least = checks.no_change_exceeds(answer.worst_change, nodes, answer.values)
     and checks.is_forced(answer.worst_change, nodes, edges, solution.path)
   if not is_least { panic("the fit's worst change isn't the least") }
+  proof rules.least_change_leaves_order_alone(answer.worst_change, answer.values, nodes, edges)
   answer
 }

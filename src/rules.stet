@@ -1,5 +1,7 @@
 // What a right answer is, in the terms that the claims use. None of this is ever run.
 
+part proofs/unchanged
+
 import ./fraction { Fraction }
 import ./input { Edge, Node, are_in_range }
 
@@ -72,6 +74,18 @@ pub spec fn Rival.changes_less_than(self, limit: Fraction, nodes: [Node]) -> Boo
 pub spec fn is_unavoidable(worst: Fraction, nodes: [Node], edges: [Edge]) -> Bool {
   every rival: Rival {
     if rival.is_allowed(nodes.size, edges) { not rival.changes_less_than(worst, nodes) }
+  }
+}
+
+// Whether the caller's own values satisfy every edge.
+pub spec fn is_in_order(nodes: [Node], edges: [Edge]) -> Bool {
+  are_in_range(edges, nodes.size)
+    and every edge in edges { nodes[edge.from].value <= nodes[edge.to].value }
+}
+
+pub spec fn is_unchanged(values: [Fraction], nodes: [Node]) -> Bool {
+  values.size == nodes.size and every index, value in values {
+    value.top.exact() == nodes[index].value * value.bottom.exact()
   }
 }
 
