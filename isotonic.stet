@@ -27,6 +27,11 @@ pub fn least_squares(nodes: [Node], edges: [Edge]) -> Fit fails Problem {
   }
 
   claim if succeeds { rules.is_closest(result.values, nodes, edges) }
+  claim if succeeds {
+    every block in result.blocks { rules.takes_its_mean(block, result.values, nodes) }
+  }
+
+  claim if succeeds { rules.keeps_total(result.values, nodes) }
   claim if succeeds and rules.is_in_order(nodes, edges) { rules.is_unchanged(result.values, nodes) }
 
   input.validate(nodes, edges)
@@ -35,6 +40,10 @@ pub fn least_squares(nodes: [Node], edges: [Edge]) -> Fit fails Problem {
   if not checks.edges_hold(answer.values, edges) { panic("the fit breaks an edge") }
   if not checks.is_balanced(nodes, edges, answer.values, solution.flows) {
     panic("the fit isn't the closest")
+  }
+
+  if not answer.blocks.all(block => checks.takes_its_mean(block, answer.values, nodes)) {
+    panic("a block isn't at its mean")
   }
 
   proof rules.closest_leaves_order_alone(answer.values, nodes, edges)

@@ -1,8 +1,9 @@
 // Checks of an answer, which run on every call. The searches that find an answer aren't proved, but
 // these are, so a bug in a search is a panic and never a wrong answer.
 
-part proofs/squares, proofs/worst_change
+part proofs/squares, proofs/total, proofs/worst_change
 
+import ./fit { Block }
 import ./fraction { Fraction }
 import ./input { Edge, Node, are_in_range, is_valid, pull }
 import ./rules { Rival }
@@ -21,7 +22,9 @@ pub fn edges_hold(values: [Fraction], edges: [Edge]) -> Bool {
 pub fn is_balanced(nodes: [Node], edges: [Edge], values: [Fraction], flows: [Whole]) -> Bool {
   proved require is_valid(nodes, edges)
 
-  claim if result { rules.is_closest(values, nodes, edges) }
+  claim if result {
+    rules.is_closest(values, nodes, edges) and rules.keeps_total(values, nodes)
+  }
 
   if values.size != nodes.size or flows.size != edges.size { return false }
 
@@ -49,7 +52,26 @@ pub fn is_balanced(nodes: [Node], edges: [Edge], values: [Fraction], flows: [Who
   }
 
   proof balanced_is_closest(nodes, edges, values, flows)
+  proof balanced_keeps_total(nodes, edges, values, flows)
   true
+}
+
+pub fn takes_its_mean(block: Block, values: [Fraction], nodes: [Node]) -> Bool {
+  claim result == rules.takes_its_mean(block, values, nodes)
+
+  if values.size != nodes.size or block.nodes.is_empty() { return false }
+  if not block.nodes.all(id => 0 <= id < nodes.size and values[id] == block.value) { return false }
+
+  var weight = Whole(0), total = Whole(0)
+  for at, member in block.nodes {
+    invariant weight.exact() == block.nodes[..at].sum(id => nodes[id].weight)
+    invariant total.exact() == block.nodes[..at].sum(id => nodes[id].weight * nodes[id].value)
+
+    weight = weight.add(Whole(nodes[member].weight))
+    total = total.add(Whole(nodes[member].weight).mul(Whole(nodes[member].value)))
+  }
+
+  block.value.top.mul(weight).compare(block.value.bottom.mul(total)) == 0
 }
 
 pub fn no_change_exceeds(limit: Fraction, nodes: [Node], values: [Fraction]) -> Bool {

@@ -39,3 +39,15 @@ test "values are only accepted as closest with flows that hold them in place" {
     [Whole(-6)],
   )
 }
+
+test "a block that's away from its mean, or from its nodes, is caught" {
+  block = Block { value: Fraction(6), nodes: [0, 1], edges: [0] }
+  expect takes_its_mean(block, [Fraction(6), Fraction(6)], crossed)
+  expect not takes_its_mean(block, [Fraction(6), Fraction(7)], crossed)
+  expect not takes_its_mean(
+    Block { ..block, value: Fraction(4) },
+    [Fraction(4), Fraction(4)],
+    crossed,
+  )
+  expect not takes_its_mean(Block { ..block, nodes: [] }, [Fraction(6), Fraction(6)], crossed)
+}

@@ -2,6 +2,7 @@
 
 part proofs/unchanged
 
+import ./fit { Block }
 import ./fraction { Fraction }
 import ./input { Edge, Node, are_in_range }
 
@@ -48,6 +49,34 @@ pub spec fn is_closest(values: [Fraction], nodes: [Node], edges: [Edge]) -> Bool
     if rival.is_allowed(nodes.size, edges) and is_common_denominator(rival.scale, values) {
       squared_error(nodes, numerators(values, rival.scale), rival.scale)
         <= squared_error(nodes, rival.units, rival.scale)
+    }
+  }
+}
+
+// Whether a block's nodes all have its value, and that's the weighted mean of their old ones.
+pub spec fn takes_its_mean(block: Block, values: [Fraction], nodes: [Node]) -> Bool {
+  values.size == nodes.size
+    and block.nodes.size > 0
+    and (every id in block.nodes { 0 <= id < nodes.size and values[id] == block.value })
+    and block.value.top.exact() * block.nodes.sum(id => nodes[id].weight)
+      == block.value.bottom.exact() * block.nodes.sum(id => nodes[id].weight * nodes[id].value)
+}
+
+// The weighted total of the values units[node] / scale, times scale.
+pub spec fn total(nodes: [Node], units: [Int]) -> Int {
+  require units.size == nodes.size
+
+  range_list(0, nodes.size).sum(index => nodes[index].weight * units[index])
+}
+
+// This is a spec type so that `every` isn't limited to 64 bits.
+pub spec data Denominator { scale: Int }
+
+pub spec fn keeps_total(values: [Fraction], nodes: [Node]) -> Bool {
+  values.size == nodes.size and every common: Denominator {
+    if is_common_denominator(common.scale, values) {
+      total(nodes, numerators(values, common.scale))
+        == nodes.sum(node => node.weight * node.value) * common.scale
     }
   }
 }
