@@ -46,6 +46,10 @@ fn expect_as_model(nodes: [Node], edges: [Edge]) {
   for node, value in model.least_squares_values(nodes, edges) {
     expect Ratio.of(fit.values[node]).compare(value) == 0
   }
+
+  changes =
+    List.filled_by(node_count, node => model.change(nodes[node], Ratio.of(fit.values[node])))
+  expect changes.map(change => change.compare(Ratio.of(fit.worst_change))).max() == 0
 }
 
 test "small numbers agree with the formula" (nodes: [SmallNode; node_count], pairs: Pairs) {

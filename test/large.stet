@@ -1,0 +1,74 @@
+// Fits large graphs of many shapes in both modes, and prints how long each took. A wrong answer
+// would fail the package's own checks, and a quadratic step would take hours.
+//
+// To time another size, build this and give it the number of nodes.
+
+import isotonic { Edge, Node }
+import random
+
+const default_node_count = 50_000
+
+type Shape = chain | cycle | band | fence | comb | tree | funnel | hub | tangle | grid
+type Values = noisy | rising | falling | huge
+
+fn edges_of(shape: Shape, node_count: Int, edit rng: random.Rng) -> List<Edge> {
+  var edges = List<Edge>()
+  (side, middle) = (node_count.isqrt(), node_count / 2)
+  for to in 1..node_count {
+    match shape {
+      :chain | :cycle => edges.push(Edge { from: to - 1, to })
+      :band => for _ in 0..3 {
+        edges.push(Edge { from: rng.between(max(to - 20, 0), to - 1), to })
+      }
+      :fence => edges.push(Edge { from: to - to % 2, to: to - 1 + to % 2 })
+      :comb => edges.push(Edge { from: to - 2 + to % 2, to })
+      :tree => edges.push(Edge { from: rng.below(to), to })
+      :funnel => edges.push(Edge { from: to - 1, to: min(to + rng.below(4), node_count - 1) })
+      :hub => edges.push(
+        if to <= middle { Edge { from: to - 1, to: middle } } else { Edge { from: middle, to } }
+      )
+      :tangle => for _ in 0..3 { edges.push(Edge { from: rng.below(to), to }) }
+      :grid => {
+        if to % side > 0 { edges.push(Edge { from: to - 1, to }) }
+        if to >= side { edges.push(Edge { from: to - side, to }) }
+      }
+    }
+  }
+
+  if shape is :cycle { edges.push(Edge { from: node_count - 1, to: 0 }) }
+  edges
+}
+
+fn nodes_of(values: Values, node_count: Int, edit rng: random.Rng) -> List<Node> {
+  List.filled_by(node_count, index => match values {
+    :noisy => Node { value: rng.below(node_count), weight: rng.between(1, 100) }
+    :rising => Node { value: index + rng.between(0, node_count / 4), weight: rng.between(1, 100) }
+    :falling => Node { value: node_count - index, weight: rng.between(1, 100) }
+    :huge => Node {
+      value: rng.between(1, Int.max_value()),
+      weight: rng.between(1, Int.max_value()),
+    }
+  })
+}
+
+fn main() {
+  node_count = match Env.args() {
+    [count] => count.to_int() else panic("the argument is a number of nodes")
+    else => default_node_count
+  }
+
+  for shape in Shape.all {
+    for values in Values.all {
+      var rng = random.new(1)
+      edges = edges_of(shape, node_count, edit rng)
+      nodes = nodes_of(values, node_count, edit rng)
+
+      start = Clock.monotonic()
+      block_count = isotonic.least_squares(nodes, edges).blocks.size
+      halfway = Clock.monotonic()
+      _ = isotonic.least_worst_change(nodes, edges)
+      times = "{(halfway - start).ms()} ms by squares, {(Clock.monotonic() - halfway).ms()} ms by worst change"
+      Console.print("{shape} {values}: {block_count} blocks, {times}")
+    }
+  }
+}
