@@ -12,3 +12,11 @@
 4. In squared-error mode, each block takes exactly its weighted mean, so the weighted total is preserved.
 5. In worst-change mode, no other values that satisfy the edges have a smaller worst change.
 6. Nothing is rounded and nothing overflows, whatever the values and weights.
+
+## Other rules
+Many fits have the least worst change. The one that's returned doesn't depend on how the nodes and edges are numbered, and is chosen like this:
+- A node only moves toward nodes that it conflicts with, and never past them all. So a node that conflicts with none keeps its value.
+- Conflicts that share no node on their paths, even by way of other conflicts, are settled separately, each with its own least worst change.
+- Within that limit, a node goes as near as it can to halfway between the greatest value that leads to it and the least value that it leads to.
+
+If several things are wrong with the input, the failure names the first bad weight, or if there's none, the first bad edge.

@@ -19,6 +19,11 @@ test "a large conflict doesn't loosen a small one further along" {
   expect shown(least_worst_change(nodes, chain(5))) == "9 9 50 5000 5000"
 }
 
+test "a node with room to spare goes halfway between its extremes" {
+  edges = arrows([(0, 1), (0, 2)])
+  expect shown(least_worst_change(unweighted([10, 8, 0]), edges)) == "5 9 5"
+}
+
 test "nodes on a cycle get equal values" {
   edges = arrows([(0, 1), (1, 2), (2, 0), (2, 3)])
   expect shown(least_worst_change(unweighted([1, 2, 4, 9]), edges)) == "5/2 5/2 5/2 9"
