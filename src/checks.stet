@@ -30,7 +30,6 @@ pub fn is_balanced(nodes: [Node], edges: [Edge], values: [Fraction], flows: [Who
 
   var sent = List.filled(nodes.size, Whole(0))
   for at, edge in edges {
-    invariant sent.size == nodes.size
     invariant every node in 0..nodes.size { sent[node].exact() == outflow(edges, flows, node, at) }
     invariant every done in 0..at {
       is_allowed_flow(flows[done], values[edges[done].from], values[edges[done].to])

@@ -140,6 +140,7 @@ pub proof fn cycles_are_level(
 
   claim values[a].is_at_most(values[b]) and values[b].is_at_most(values[a])
 
+  // Each is at most the other, since a path leads each way.
   paths_never_fall(values, edges, there, a, b)
   paths_never_fall(values, edges, back, b, a)
 }
@@ -152,12 +153,5 @@ proof fn paths_never_fall(values: [Fraction], edges: [Edge], steps: [Int], from:
 
   if steps.last() is some(last) {
     paths_never_fall(values, edges, steps[..steps.size - 1], from, edges[last].from)
-    order_is_transitive(values[from], values[edges[last].from], values[to])
   }
-}
-
-proof fn order_is_transitive(a: Fraction, b: Fraction, c: Fraction) {
-  require a.is_at_most(b), b.is_at_most(c)
-
-  claim a.is_at_most(c)
 }

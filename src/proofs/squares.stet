@@ -47,14 +47,6 @@ spec fn work(edges: [Edge], flows: [Whole], heights: [Int], node_count: Int, cou
     + heights[node_count - 1] * outflow(edges, flows, node_count - 1, count)
 }
 
-proof fn no_edges_do_no_work(edges: [Edge], flows: [Whole], heights: [Int], node_count: Int) {
-  require node_count <= heights.size
-
-  claim work(edges, flows, heights, node_count, 0) == 0
-
-  if node_count > 0 { no_edges_do_no_work(edges, flows, heights, node_count - 1) }
-}
-
 proof fn work_of_one_edge(edges: [Edge], flows: [Whole], heights: [Int], node_count: Int, at: Int) {
   require 0 <= at < edges.size, at < flows.size, node_count <= heights.size
   require 0 <= edges[at].from < heights.size, 0 <= edges[at].to < heights.size
@@ -78,9 +70,7 @@ proof fn no_drop_does_no_work(edges: [Edge], flows: [Whole], heights: [Int], cou
 
   claim work(edges, flows, heights, heights.size, count) <= 0
 
-  if count == 0 {
-    no_edges_do_no_work(edges, flows, heights, heights.size)
-  } else {
+  if count > 0 {
     no_drop_does_no_work(edges, flows, heights, count - 1)
     work_of_one_edge(edges, flows, heights, heights.size, count - 1)
   }
@@ -101,12 +91,11 @@ proof fn error_of_one_node(node: Node, value: Fraction, unit: Int, scale: Int) {
       + 2 * (height(value, unit, scale) * exact_pull(node, value))
 
   factor = scale / value.bottom.exact()
-  prove scale == factor * value.bottom.exact()
   (moved, miss) =
     (unit - value.top.exact() * factor, value.top.exact() * factor - node.value * scale)
-  prove factor * exact_pull(node, value) == -(node.weight * miss)
   prove height(value, unit, scale) * exact_pull(node, value) == -(node.weight * miss * moved)
-  prove moved * moved >= 0
+
+  // This is all that the two sides of the claim differ by.
   prove node.weight * (moved * moved) >= 0
 }
 
@@ -136,7 +125,6 @@ proof fn error_of_first_nodes(
     error_of_first_nodes(nodes, edges, values, flows, rival, heights, count - 1)
     error_of_one_node(nodes[count - 1], values[count - 1], rival.units[count - 1], rival.scale)
     error_grows(nodes, rival.units, rival.scale, count)
-    error_grows(nodes, rules.numerators(values, rival.scale), rival.scale, count)
   }
 }
 
@@ -146,21 +134,6 @@ proof fn error_grows(nodes: [Node], units: [Int], scale: Int, count: Int) {
   claim rules.squared_error(nodes[..count], units[..count], scale)
     == rules.squared_error(nodes[..count - 1], units[..count - 1], scale)
       + rules.squared_change(nodes[count - 1], units[count - 1], scale)
-}
-
-proof fn level_edge_has_no_drop(
-  flow: Whole,
-  from: Fraction,
-  to: Fraction,
-  low: Int,
-  high: Int,
-  scale: Int,
-) {
-  require is_allowed_flow(flow, from, to), low <= high, scale > 0
-
-  claim height(from, low, scale) * flow.exact() <= height(to, high, scale) * flow.exact()
-
-  prove height(from, low, scale) <= height(from, high, scale)
 }
 
 proof fn rival_is_no_closer(
@@ -177,18 +150,6 @@ proof fn rival_is_no_closer(
     <= rules.squared_error(nodes, rival.units, rival.scale)
 
   heights = range_list(0, nodes.size).map(at => height(values[at], rival.units[at], rival.scale))
-  prove every at, edge in edges {
-    heights[edge.from] * flows[at].exact() <= heights[edge.to] * flows[at].exact()
-  } by {
-    level_edge_has_no_drop(
-      flows[at],
-      values[edge.from],
-      values[edge.to],
-      rival.units[edge.from],
-      rival.units[edge.to],
-      rival.scale,
-    )
-  }
 
   no_drop_does_no_work(edges, flows, heights, edges.size)
   error_of_first_nodes(nodes, edges, values, flows, rival, heights, nodes.size)

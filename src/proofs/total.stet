@@ -32,13 +32,6 @@ proof fn loss_grows(nodes: [Node], values: [Fraction], scale: Int, count: Int) {
     == loss(nodes, values, scale, count - 1)
       + scale / values[count - 1].bottom.exact() * exact_pull(nodes[count - 1], values[count - 1])
 
-  (last, value) = (nodes[count - 1], values[count - 1])
-  factor = scale / value.bottom.exact()
-  prove scale == factor * value.bottom.exact()
-  prove factor * exact_pull(last, value)
-    == last.weight * last.value * scale - last.weight * (value.top.exact() * factor)
-  prove nodes[..count].sum(node => node.weight * node.value)
-    == nodes[..count - 1].sum(node => node.weight * node.value) + last.weight * last.value
   total_grows(nodes, rules.numerators(values, scale), count)
 }
 

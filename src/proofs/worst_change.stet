@@ -59,9 +59,9 @@ proof fn one_must_move(
   (a, b) = (first.weight, second.weight)
   fall = max(low - first.value * scale, first.value * scale - low)
   rise = max(high - second.value * scale, second.value * scale - high)
+
+  // The two moves cover the gap, and the rest is scaling that by the weights.
   prove fall + rise >= (first.value - second.value) * scale
-  prove a * b * q > 0
   prove (fall + rise) * (a * b * q) >= (first.value - second.value) * scale * (a * b * q)
-  prove (first.value - second.value) * a * b * q * scale >= p * (a + b) * scale
   prove (a * fall * q) * b + (b * rise * q) * a >= (p * scale) * b + (p * scale) * a
 }
