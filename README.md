@@ -39,7 +39,7 @@ A `Fraction` is in lowest terms and prints as `22/3`. It has `==`, `compare(othe
 
 ## How sure you can be
 
-The searches aren't proved. Instead, **every call checks its own answer,** and would panic rather than return a wrong one. It's proved that any answer which passes those checks has these properties, in exact arithmetic:
+The searches aren't proved. Instead, **every call checks its own answer,** and panics if a check fails. It's proved that any answer which passes those checks has these properties, in exact arithmetic:
 
 - Every edge holds, so nodes on a cycle have equal values.
 - Values that already satisfy every edge come back unchanged.

@@ -1,5 +1,5 @@
 // Checks of an answer, which run on every call. The searches that find an answer aren't proved, but
-// these are, so a bug in a search is a panic and never a wrong answer.
+// these are, so a bug in a search is a panic and never a wrong value.
 
 part proofs/squares, proofs/total, proofs/worst_change
 
