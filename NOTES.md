@@ -19,4 +19,4 @@ Many fits have the least worst change. The one that's returned doesn't depend on
 - Conflicts that share no node on their paths, even by way of other conflicts, are settled separately, each with its own least worst change.
 - Within that limit, a node goes as near as it can to halfway between the greatest value that leads to it and the least value that it leads to.
 
-If several things are wrong with the input, the failure names the first bad weight, or if there's none, the first bad edge.
+If several things are wrong with the input, the failure names the first bad weight, or if there's none, the first bad edge. Input that's too large is refused as that, before either is looked at.

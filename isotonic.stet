@@ -22,6 +22,7 @@ pub type Block = fit.Block
 // each node's weight times the square of the distance that it moves.
 pub fn least_squares(nodes: [Node], edges: [Edge]) -> Fit fails Problem {
   claim succeeds == input.is_valid(nodes, edges)
+  claim if fails problem { input.is_first_problem(problem, nodes, edges) }
   claim if succeeds {
     result.values.size == nodes.size and rules.satisfies(result.values, edges)
   }
@@ -54,6 +55,7 @@ pub fn least_squares(nodes: [Node], edges: [Edge]) -> Fit fails Problem {
 // its weight times the distance that it moves. A node that conflicts with no other keeps its value.
 pub fn least_worst_change(nodes: [Node], edges: [Edge]) -> Fit fails Problem {
   claim succeeds == input.is_valid(nodes, edges)
+  claim if fails problem { input.is_first_problem(problem, nodes, edges) }
   claim if succeeds {
     result.values.size == nodes.size and rules.satisfies(result.values, edges)
   }

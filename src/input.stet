@@ -43,8 +43,25 @@ pub spec fn are_in_range(edges: [Edge], node_count: Int) -> Bool {
   every edge in edges { 0 <= edge.from < node_count and 0 <= edge.to < node_count }
 }
 
-pub fn validate(nodes: [Node], edges: [Edge]) {
+// Whether this is the first thing that's wrong. The sizes come first, then each weight in turn, and
+// then each edge.
+pub spec fn is_first_problem(problem: Problem, nodes: [Node], edges: [Edge]) -> Bool {
+  match problem {
+    :too_large => nodes.size > 1 << 30 or edges.size > 1 << 30
+    :weight_not_positive(at) => 0 <= at < nodes.size
+      and nodes[at].weight <= 0
+      and edges.size <= 1 << 30
+      and nodes.size <= 1 << 30
+      and every node in nodes[..at] { node.weight > 0 }
+    :edge_out_of_range(at) => 0 <= at < edges.size <= 1 << 30
+      and not are_in_range([edges[at]], nodes.size)
+      and is_valid(nodes, edges[..at])
+  }
+}
+
+pub fn validate(nodes: [Node], edges: [Edge]) fails Problem {
   claim succeeds == is_valid(nodes, edges)
+  claim if fails problem { is_first_problem(problem, nodes, edges) }
 
   if max(nodes.size, edges.size) > max_count { fail Problem.too_large }
   for index, node in nodes {

@@ -17,6 +17,16 @@ test "an edge has to name two nodes" {
   expect validate(pair, [Edge { from: 0, to: 1 }, edge]) fails :edge_out_of_range(1)
 }
 
+test "a refusal names the first bad weight, or else the first bad edge" {
+  edges = [0, 9, 1, -1].map(to => Edge { from: 0, to })
+  nodes = [1, 0, 1, -1].map(weight => Node { value: 0, weight })
+  expect validate(nodes, edges) fails :weight_not_positive(1)
+  expect validate(pair, edges) fails :edge_out_of_range(1)
+
+  // The weight is named even if the edge has the lower index.
+  expect validate(nodes, edges[1..]) fails :weight_not_positive(1)
+}
+
 test "a refusal says what's wrong" {
   expect "{Problem.weight_not_positive(3)}" == "the weight of node 3 isn't positive"
   expect "{Problem.edge_out_of_range(4)}" == "edge 4 names a node that doesn't exist"
