@@ -83,16 +83,74 @@ pub fn change(node: Node, value: Ratio) -> Ratio {
 
 // The most that any two nodes in the wrong order have to change to meet at their weighted mean.
 pub fn least_worst_change(nodes: [Node], edges: [Edge]) -> Ratio {
-  var changes = List<Ratio>()
-  for from in 0..node_count {
-    for to in 0..node_count {
-      if nodes[from].value >= nodes[to].value and leads_to(edges, from, to) {
-        changes.push(change(nodes[to], mean(nodes, node => node == from or node == to)))
+  costliest(nodes, conflicts(nodes, edges))
+}
+
+// Two nodes in the wrong order, and the set of all the nodes on the paths between them.
+data Conflict { from: Int, to: Int, on_paths: Int }
+
+const all_nodes: List<Int> = List.filled_by(node_count, node => node)
+
+fn conflicts(nodes: [Node], edges: [Edge]) -> List<Conflict> {
+  var found = List<Conflict>()
+  for from in all_nodes {
+    for to in all_nodes {
+      if nodes[from].value > nodes[to].value and leads_to(edges, from, to) {
+        between = all_nodes.filter(via => leads_to(edges, from, via) and leads_to(edges, via, to))
+        found.push(Conflict { from, to, on_paths: between.sum(via => 1 << via) })
       }
     }
   }
 
-  extreme(changes, 1)
+  found
+}
+
+fn costliest(nodes: [Node], among: [Conflict]) -> Ratio {
+  costs = among.map(conflict => {
+    change(nodes[conflict.to], mean(nodes, node => node == conflict.from or node == conflict.to))
+  })
+
+  extreme(costs + [ratio(0, 1)], 1)
+}
+
+// The one fit that NOTES.md picks from those with the least worst change.
+pub fn worst_change_values(nodes: [Node], edges: [Edge]) -> List<Ratio> {
+  all_conflicts = conflicts(nodes, edges)
+  all_nodes.map(node => {
+    limit = costliest(nodes, settled_with(node, all_conflicts))
+    before = all_nodes.filter(other => leads_to(edges, other, node)).map(other => nodes[other])
+    after = all_nodes.filter(other => leads_to(edges, node, other)).map(other => nodes[other])
+    greatest = before.map(other => other.value).max() else panic("a node leads to itself")
+    least = after.map(other => other.value).min() else panic("a node leads to itself")
+    halfway = Ratio { ..ratio(0, 2), top: big.Integer.from_int(greatest).add_int(least) }
+
+    // The nodes before it can only come down so far, and those after it can only go up so far.
+    lowest = extreme(before.map(other => moved(other, limit, -1)), 1)
+    highest = extreme(after.map(other => moved(other, limit, 1)), -1)
+    extreme([lowest, extreme([halfway, highest], -1)], 1)
+  })
+}
+
+// The conflicts that have the node on their paths, and all that share a node with those, and so on.
+fn settled_with(node: Int, all_conflicts: [Conflict]) -> List<Conflict> {
+  var group = 1 << node
+  for _ in 0..node_count {
+    for conflict in all_conflicts {
+      if (conflict.on_paths & group) != 0 { group |= conflict.on_paths }
+    }
+  }
+
+  all_conflicts.filter(conflict => (conflict.on_paths & group) != 0)
+}
+
+// Where a node is after a change of this size, downward for -1 and upward for 1.
+fn moved(node: Node, size: Ratio, direction: Int) -> Ratio {
+  bottom = size.bottom.mul_int(node.weight)
+  Ratio { top: bottom.mul_int(node.value).add(size.top.mul_int(direction)), bottom }
+}
+
+fn ratio(top: Int, bottom: Int) -> Ratio {
+  Ratio { top: big.Integer.from_int(top), bottom: big.Integer.from_int(bottom) }
 }
 
 // Returns the greatest if the direction is 1, and the least if it's -1.

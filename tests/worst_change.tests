@@ -19,6 +19,17 @@ test "a large conflict doesn't loosen a small one further along" {
   expect shown(least_worst_change(nodes, chain(5))) == "9 9 50 5000 5000"
 }
 
+test "two conflicts that only touch at a tie are settled separately" {
+  nodes = weighted([(10, 1), (0, 9), (90, 1), (10, 1)])
+  expect shown(least_worst_change(nodes, chain(4))) == "1 1 50 50"
+}
+
+test "two conflicts that share a node have one limit" {
+  // By themselves, the first two nodes would meet at 1.
+  nodes = weighted([(10, 1), (0, 9), (-90, 1)])
+  expect shown(least_worst_change(nodes, arrows([(0, 1), (0, 2)]))) == "-40 5 -40"
+}
+
 test "a node with room to spare goes halfway between its extremes" {
   edges = arrows([(0, 1), (0, 2)])
   expect shown(least_worst_change(unweighted([10, 8, 0]), edges)) == "5 9 5"
@@ -54,7 +65,9 @@ fn expect_as_model(nodes: [Node], edges: [Edge]) {
   expect edges.all(edge => fit.values[edge.from].compare(fit.values[edge.to]) <= 0)
 
   all = List.filled_by(node_count, node => node)
+  picked = model.worst_change_values(nodes, edges)
   for node, value in fit.values {
+    expect Ratio.of(value).compare(picked[node]) == 0
     expect model.change(nodes[node], Ratio.of(value)).compare(least) <= 0
 
     // It only moves toward a node that it conflicts with, and never past all of those.
@@ -74,4 +87,16 @@ test "small numbers agree with the formula" (nodes: [SmallNode; node_count], pai
 
 test "large numbers agree with the formula" (nodes: [LargeNode; node_count], pairs: Pairs) {
   expect_as_model(nodes.map(drawn => drawn.node()), model.edges_of(pairs))
+}
+
+// Random graphs seldom have two separate conflicts with a tie between them.
+test "every chain of three levels agrees with the formula" {
+  (levels, weights) = ([0, 10, 90], each([1, 9, 1, 1, 9, 1], [9, 1, 1, 9, 1, 9]))
+  for code in 0..levels.size.pow(node_count) {
+    nodes = List.filled_by(node_count, at => {
+      Node { value: levels[code / levels.size.pow(at) % levels.size], weight: weights[at] }
+    })
+
+    expect_as_model(nodes, chain(node_count))
+  }
 }
