@@ -3,10 +3,17 @@
 // A value times two weights can pass 128 bits, but on most data it doesn't. So a Whole is an i128
 // for as long as that's enough, and only then pays for a big.Integer.
 
+part proofs/divisors
+
 import big
 
-// The functions here only make a `large` that's too big for an i128, so == compares by value.
-pub type Whole = small(i128) | large(Box<big.Integer>)
+pub type Whole = small(i128) | large(Box<Large>)
+
+// A number that's too big for an i128. So each Whole has one form, and == compares by value.
+pub type Large { number: big.Integer }
+  claim not (i128.min_value() <= @number.value() <= i128.max_value())
+
+Large is Equal
 
 Whole is Shown {
   fn text(self) -> Text { @to_big().decimal() }
@@ -16,8 +23,14 @@ Whole is Shown {
 pub spec fn Whole.exact(self) -> Int {
   match self {
     :small(n) => n
-    :large(n) => n.value.value()
+    :large(n) => n.value.number.value()
   }
+}
+
+pub proof fn Whole.equals_by_value(self, other: Whole) {
+  claim (self == other) == (@exact() == other.exact())
+
+  if self is :large(a) and other is :large(b) { a.value.number.equals_by_value(b.value.number) }
 }
 
 pub fn Whole.new(n: Int) -> Whole {
@@ -29,7 +42,7 @@ pub fn Whole.new(n: Int) -> Whole {
 pub fn Whole.from_big(take n: big.Integer) -> Whole {
   claim result.exact() == (old n).value()
 
-  if n.to_i128() is some(small) { :small(small) } else { :large(Box.of(n)) }
+  if n.to_i128() is some(small) { :small(small) } else { :large(Box.of(Large { number: n })) }
 }
 
 pub fn Whole.to_big(self) -> big.Integer {
@@ -37,7 +50,7 @@ pub fn Whole.to_big(self) -> big.Integer {
 
   match self {
     :small(n) => big.Integer.from_i128(n)
-    :large(n) => n.value
+    :large(n) => n.value.number
   }
 }
 
@@ -76,7 +89,7 @@ pub fn Whole.sign(self) -> Int {
 
   match self {
     :small(n) => Int(n > 0) - Int(n < 0)
-    :large(n) => n.value.sign()
+    :large(n) => n.value.number.sign()
   }
 }
 
@@ -86,22 +99,62 @@ pub fn Whole.abs(self) -> Whole {
   if @sign() < 0 { Whole(0).sub(self) } else { self }
 }
 
-// Divides both numbers by their greatest common divisor. They can't both be 0.
-pub fn without_common_factor(a: Whole, b: Whole) -> (Whole, Whole) {
-  if a.abs() is :small(x) and b.abs() is :small(y) {
-    divisor = gcd(x, y)
-    return (:small(x / divisor * a.sign()), :small(y / divisor * b.sign()))
-  }
+// The greatest common divisor of two numbers that aren't negative, for use in claims.
+pub spec fn exact_gcd(a: Int, b: Int) -> Int {
+  require a >= 0, b >= 0
+  decreases b
 
-  divisor = a.to_big().magnitude.gcd(b.to_big().magnitude).to_integer()
-  (divide_big(a, divisor), divide_big(b, divisor))
+  claim result >= 0 and (result == 0) == (a == 0 and b == 0)
+
+  if b == 0 { a } else { exact_gcd(b, a % b) }
 }
 
-fn gcd(first: i128, second: i128) -> i128 {
+pub spec fn is_in_lowest_terms(top: Int, bottom: Int) -> Bool {
+  bottom > 0 and exact_gcd(max(top, -top), bottom) == 1
+}
+
+// Divides both numbers by their greatest common divisor.
+pub fn without_common_factor(a: Whole, b: Whole) -> (Whole, Whole) {
+  require b.sign() > 0
+
+  claim result.0.exact() * b.exact() == a.exact() * result.1.exact()
+  claim is_in_lowest_terms(result.0.exact(), result.1.exact())
+
+  divisor = gcd(a.abs(), b)
+  proof gcd_divides(max(a.exact(), -a.exact()), b.exact())
+  (top, bottom) = (divide_evenly(a, divisor), divide_evenly(b, divisor))
+  proof gcd_scales(max(top.exact(), -top.exact()), bottom.exact(), divisor.exact())
+  (top, bottom)
+}
+
+// This is Euclid's method. The big package's own gcd isn't proved, and a few steps are usually
+// enough to bring both numbers down to an i128.
+fn gcd(first: Whole, second: Whole) -> Whole {
+  proved require first.exact() >= 0, second.exact() >= 0
+
+  claim result.exact() == exact_gcd(first.exact(), second.exact())
+
+  var a = first, b = second
+  while b.sign() > 0 {
+    invariant a.exact() >= 0 and b.exact() >= 0
+    invariant exact_gcd(a.exact(), b.exact()) == exact_gcd(first.exact(), second.exact())
+
+    if a is :small(x) and b is :small(y) { return :small(small_gcd(x, y)) }
+    remainder = divide_big(a, b).remainder
+    (a, b) = (b, Whole.from_big(remainder))
+  }
+
+  a
+}
+
+fn small_gcd(first: i128, second: i128) -> i128 {
   require first >= 0, second >= 0
+
+  claim result == exact_gcd(first, second)
 
   var a = first, b = second
   while b > 0 {
+    invariant a >= 0 and b >= 0 and exact_gcd(a, b) == exact_gcd(first, second)
     decreases b
 
     (a, b) = (b, a % b)
@@ -110,7 +163,20 @@ fn gcd(first: i128, second: i128) -> i128 {
   a
 }
 
-fn divide_big(n: Whole, divisor: big.Integer) -> Whole {
-  division = n.to_big().div_rem_truncated(divisor) else panic("the divisor isn't 0")
-  Whole.from_big(division.quotient)
+fn divide_evenly(n: Whole, divisor: Whole) -> Whole {
+  proved require divisor.exact() > 0, n.exact() % divisor.exact() == 0
+
+  claim result.exact() * divisor.exact() == n.exact()
+
+  if n is :small(x) and divisor is :small(y) { return :small(x / y) }
+  Whole.from_big(divide_big(n, divisor).quotient)
+}
+
+fn divide_big(n: Whole, divisor: Whole) -> big.Division {
+  proved require divisor.exact() > 0
+
+  claim result.quotient.value() == n.exact() / divisor.exact()
+  claim result.remainder.value() == n.exact() % divisor.exact()
+
+  n.to_big().div_rem_truncated(divisor.to_big()) else panic("the divisor isn't 0")
 }

@@ -27,3 +27,9 @@ test "a common factor is removed, whatever its size" {
     == (Whole(10), Whole(21))
   expect without_common_factor(Whole(0), factor) == (Whole(0), Whole(1))
 }
+
+test "the gcd agrees with the big package's" (first: [Int; 3], second: [Int; 3], common: [Int; 3]) {
+  (x, y) = (product(first).mul(product(common)).abs(), product(second).mul(product(common)).abs())
+  expect gcd(Whole.from_big(x), Whole.from_big(y)).to_big().magnitude
+    == x.magnitude.gcd(y.magnitude)
+}
