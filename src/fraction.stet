@@ -1,14 +1,32 @@
 // Exact fractions, in lowest terms.
 
+part proofs/rounding
+
 import big
-import ./whole { Whole, without_common_factor }
+import ./whole { Whole, is_in_lowest_terms, without_common_factor }
 
 pub type Fraction { internal readonly top: Whole, internal readonly bottom: Whole }
   where bottom.sign() > 0
+  claim is_in_lowest_terms(@top.exact(), @bottom.exact())
 
 // Lowest terms make equal fractions equal field by field. That doesn't hold for their order, which
 // is why there's `compare` and no <.
 Fraction is Equal
+
+pub proof fn Fraction.equals_by_value(self, other: Fraction) {
+  claim (self == other) == (@is_at_most(other) and other.is_at_most(self))
+
+  if @is_at_most(other) and other.is_at_most(self) {
+    whole.lowest_terms_are_unique(
+      @top.exact(),
+      @bottom.exact(),
+      other.top.exact(),
+      other.bottom.exact(),
+    )
+    @top.equals_by_value(other.top)
+    @bottom.equals_by_value(other.bottom)
+  }
+}
 
 // Prints as "7", or as "-7/2".
 Fraction is Shown {
@@ -20,20 +38,32 @@ Fraction is Shown {
 pub fn Fraction.new(numerator: Int, denominator: Int = 1) -> Fraction {
   require denominator > 0
 
+  claim result.top.exact() * denominator == numerator * result.bottom.exact()
+
   Fraction.of_wholes(Whole(numerator), Whole(denominator))
 }
 
 internal fn Fraction.of_wholes(numerator: Whole, denominator: Whole) -> Fraction {
   require denominator.sign() > 0
 
+  claim result.top.exact() * denominator.exact() == numerator.exact() * result.bottom.exact()
+
   (top, bottom) = without_common_factor(numerator, denominator)
   Fraction { top, bottom }
 }
 
-pub fn Fraction.numerator(self) -> big.Integer { @top.to_big() }
+pub fn Fraction.numerator(self) -> big.Integer {
+  claim result.value() == @top.exact()
+
+  @top.to_big()
+}
 
 // This is always positive.
-pub fn Fraction.denominator(self) -> big.Integer { @bottom.to_big() }
+pub fn Fraction.denominator(self) -> big.Integer {
+  claim result.value() == @bottom.exact()
+
+  @bottom.to_big()
+}
 
 // Whether this is no greater than the other, for use in claims.
 pub spec fn Fraction.is_at_most(self, other: Fraction) -> Bool {
@@ -44,6 +74,7 @@ pub spec fn Fraction.is_at_most(self, other: Fraction) -> Bool {
 pub fn Fraction.compare(self, other: Fraction) -> Int {
   claim (result <= 0) == @is_at_most(other)
   claim (result >= 0) == other.is_at_most(self)
+  claim -1 <= result <= 1
 
   @top.mul(other.bottom).compare(other.top.mul(@bottom))
 }
@@ -51,8 +82,26 @@ pub fn Fraction.compare(self, other: Fraction) -> Int {
 // Rounds to a whole number, or returns none if that's too large for an Int, which a fitted value
 // never is. Values that are all rounded in the same way still satisfy every edge.
 pub fn Fraction.to_int(self, rounding: Round) -> Int? {
+  claim if result is some(n) {
+    big.is_rounded_quotient(n, @top.exact(), @bottom.exact(), rounding)
+  }
+
+  claim if Int.min_value() * @bottom.exact() <= @top.exact() <= Int.max_value() * @bottom.exact() {
+    result is not none
+  }
+
   rounded = @numerator().div_rounded(@denominator(), rounding) else panic("the bottom isn't 0")
   rounded.to_int()
+}
+
+pub proof fn rounding_keeps_order(low: Fraction, high: Fraction, rounding: Round) {
+  require low.is_at_most(high)
+
+  claim if low.to_int(rounding) is some(a) and high.to_int(rounding) is some(b) { a <= b }
+
+  if low.to_int(rounding) is some(a) and high.to_int(rounding) is some(b) {
+    rounded_in_order(a, b, low, high, rounding)
+  }
 }
 
 // Returns the nearest float.

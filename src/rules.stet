@@ -138,11 +138,12 @@ pub proof fn cycles_are_level(
   require satisfies(values, edges), 0 <= a < values.size, 0 <= b < values.size
   require is_path(there, edges, a, b), is_path(back, edges, b, a)
 
-  claim values[a].is_at_most(values[b]) and values[b].is_at_most(values[a])
+  claim values[a] == values[b]
 
   // Each is at most the other, since a path leads each way.
   paths_never_fall(values, edges, there, a, b)
   paths_never_fall(values, edges, back, b, a)
+  values[a].equals_by_value(values[b])
 }
 
 proof fn paths_never_fall(values: [Fraction], edges: [Edge], steps: [Int], from: Int, to: Int) {
