@@ -22,3 +22,52 @@ test "a fraction rounds as it's told to" {
 test "a fraction that's too large for an Int doesn't round to one" {
   expect Fraction.of_wholes(Whole(Int.max_value()).add(Whole(1)), Whole(1)).to_int(:floor) is none
 }
+
+test "numbers beyond 64 and 128 bits are printed in full" {
+  huge = Whole(Int.min_value()).mul(Whole(Int.min_value())).mul(Whole(Int.min_value()))
+  digits = "784637716923335095479473677900958302012794430558004314112"
+  expect "{Fraction.of_wholes(huge, Whole(1))}" == "-{digits}"
+  expect "{Fraction.of_wholes(Whole(3), huge.abs())}" == "3/{digits}"
+}
+
+test "a float is rounded once, and a tie goes to the even one" {
+  // Rounding the numerator first would give 1286742750677284.5.
+  expect Fraction((1 << 53) + 1, 7).to_float() == 1286742750677284.75
+  expect Fraction((1 << 53) + 1).to_float() == 9007199254740992.0
+  expect Fraction((1 << 53) + 3).to_float() == 9007199254740996.0
+  expect Fraction(0).to_float().bits() == 0
+}
+
+// How far the positive float with these bits is from top / bottom, times bottom and 2^1075.
+fn float_error(bits: u64, top: big.Integer, bottom: big.Integer) -> big.Integer {
+  digits = Int((bits & ((1 << 52) - 1)) | (1 << 52))
+  bottom.mul_int(digits).shl(Int(bits >> 52)).sub(top.shl(1075)).abs()
+}
+
+type Factors = List<Positive> where it.size <= 4
+
+fn product(factors: Factors) -> Whole {
+  var total = Whole(1)
+  for factor in factors { total = total.mul(Whole(factor)) }
+  total
+}
+
+fn expect_nearest_float(top: Whole, bottom: Whole) {
+  float = Fraction.of_wholes(top, bottom).to_float()
+  expect float > 0.0 and Fraction.of_wholes(Whole(0).sub(top), bottom).to_float() == -float
+
+  error = float_error(float.bits(), top.to_big(), bottom.to_big())
+  for neighbor in [float.bits() - 1, float.bits() + 1] {
+    expect error.compare(float_error(neighbor, top.to_big(), bottom.to_big())) <= 0
+  }
+}
+
+test "no other float is nearer" (above: Factors, below: Factors) {
+  expect_nearest_float(product(above), product(below))
+}
+
+test "no other float is nearer, on either side of 64 and 128 bits" {
+  top = product(List.filled(each(0..=4), Int.max_value())).add(Whole(each(0, 1)))
+  bottom = product(List.filled(each(0..=4), 5_555_555_555_555_555_557)).mul(Whole(each(1, 3)))
+  expect_nearest_float(top, bottom)
+}

@@ -74,3 +74,16 @@ test "a chain agrees with pooling adjacent violators" (seed: u64) {
       .map(block => (block.value, block.nodes.size))
     == pools.map(pool => (Fraction(pool.total, pool.weight), pool.size))
 }
+
+test "every value rounds to an Int, even at the ends of its range" (seed: u64, rounding: Round) {
+  var rng = random.new(seed)
+  (low, high) = (Int.min_value(), Int.max_value())
+  nodes = List.filled_by(node_count, _ => {
+    Node { value: [low, low + 1, high - 1, high][rng.below(4)], weight: [1, 2, high][rng.below(3)] }
+  })
+
+  edges = random_edges(edit rng)
+  for fit in [least_squares(nodes, edges), least_worst_change(nodes, edges)] {
+    expect fit.values.all(value => value.to_int(rounding) is not none)
+  }
+}
