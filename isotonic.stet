@@ -27,6 +27,7 @@ pub fn least_squares(nodes: [Node], edges: [Edge]) -> Fit fails Problem {
     result.values.size == nodes.size and rules.satisfies(result.values, edges)
   }
 
+  claim if succeeds { rules.has_right_blocks(result, edges) }
   claim if succeeds { rules.is_closest(result.values, nodes, edges) }
   claim if succeeds {
     every block in result.blocks { rules.takes_its_mean(block, result.values, nodes) }
@@ -60,6 +61,7 @@ pub fn least_worst_change(nodes: [Node], edges: [Edge]) -> Fit fails Problem {
     result.values.size == nodes.size and rules.satisfies(result.values, edges)
   }
 
+  claim if succeeds { rules.has_right_blocks(result, edges) }
   claim if succeeds {
     rules.no_change_exceeds(result.worst_change, nodes, result.values)
   }

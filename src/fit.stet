@@ -1,8 +1,11 @@
 // What a caller gets back.
 
+part proofs/blocks
+
 import ./fraction { Fraction }
-import ./input { Edge, Node, pull }
-import ./part { Part }
+import ./input { Edge, Node, are_in_range, pull }
+import ./part { Sides, number_pieces }
+import ./rules
 import ./whole { Whole }
 
 pub data Fit {
@@ -28,15 +31,72 @@ pub data Block {
 }
 
 pub fn describe(nodes: [Node], edges: [Edge], take values: List<Fraction>) -> Fit {
-  pools = Part.of_all(values.size, edges).split(edge => values[edge.from] == values[edge.to])
-  var blocks = List<Block>(), block_of = List.filled(values.size, 0)
-  for pool in take pools {
-    for node in pool.node_ids { block_of[node] = blocks.size }
-    value = values[pool.node_ids[0]]
-    blocks.push(Block { value, nodes: take pool.node_ids, edges: take pool.edge_ids })
+  claim result.values == old values
+  claim if are_in_range(edges, result.values.size) { rules.has_right_blocks(result, edges) }
+
+  level = level_edges(values, edges)
+  block_of = number_pieces(values.size, edges, level)
+  var blocks = blocks_without_edges(values, block_of)
+  spec bare = blocks
+  for at, index in level {
+    invariant blocks.size == bare.size
+    invariant every number, block in blocks {
+      block.value == bare[number].value
+        and block.nodes == bare[number].nodes
+        and block.edges == level[..at].filter(done => block_of[edges[done].from] == number)
+    }
+
+    blocks[block_of[edges[index].from]].edges.push(index)
+  }
+
+  proof if are_in_range(edges, values.size) {
+    pieces_are_blocks(values, edges, level, block_of, blocks)
   }
 
   Fit { worst_change: worst_change(nodes, values), values, blocks, block_of }
+}
+
+// The indexes of the edges whose ends have equal values.
+fn level_edges(values: [Fraction], edges: [Edge]) -> List<Int> {
+  claim if are_in_range(edges, values.size) { are_level_edges(result, values, edges) }
+
+  var level = List<Int>()
+  for index, edge in edges {
+    if values[edge.from] == values[edge.to] { level.push(index) }
+  }
+
+  level
+}
+
+fn blocks_without_edges(values: [Fraction], block_of: [Int]) -> List<Block> {
+  proved require values.size == block_of.size
+
+  claim rules.lists_each_node_once(result, block_of)
+  claim every block in result {
+    block.edges.is_empty() and block.value == values[block.nodes[0]]
+  }
+
+  var blocks = List<Block>()
+  for node, number in block_of {
+    invariant every done in 0..node { 0 <= block_of[done] < blocks.size }
+    invariant every at, block in blocks {
+      block.nodes.size > 0
+        and block.nodes == range_list(0, node).filter(done => block_of[done] == at)
+    }
+
+    invariant every at in 1..blocks.size { blocks[at - 1].nodes[0] < blocks[at].nodes[0] }
+    invariant every block in blocks {
+      block.edges.is_empty() and block.nodes[0] < node and block.value == values[block.nodes[0]]
+    }
+
+    if number == blocks.size {
+      blocks.push(Block { value: values[node], nodes: [node], edges: [] })
+    } else {
+      blocks[number].nodes.push(node)
+    }
+  }
+
+  blocks
 }
 
 fn worst_change(nodes: [Node], values: [Fraction]) -> Fraction {

@@ -2,9 +2,10 @@
 
 part proofs/unchanged
 
-import ./fit { Block }
+import ./fit { Block, Fit }
 import ./fraction { Fraction }
 import ./input { Edge, Node, are_in_range }
+import ./part { Sides }
 
 pub spec fn satisfies(values: [Fraction], edges: [Edge]) -> Bool {
   are_in_range(edges, values.size)
@@ -49,6 +50,54 @@ pub spec fn is_closest(values: [Fraction], nodes: [Node], edges: [Edge]) -> Bool
     if rival.is_allowed(nodes.size, edges) and is_common_denominator(rival.scale, values) {
       squared_error(nodes, numerators(values, rival.scale), rival.scale)
         <= squared_error(nodes, rival.units, rival.scale)
+    }
+  }
+}
+
+// Whether the blocks are just the pools of nodes that have equal values and are joined by edges.
+pub spec fn has_right_blocks(fit: Fit, edges: [Edge]) -> Bool {
+  fit.block_of.size == fit.values.size
+    and are_in_range(edges, fit.values.size)
+    and lists_each_node_once(fit.blocks, fit.block_of)
+    and (every node, value in fit.values { fit.blocks[fit.block_of[node]].value == value })
+    and (every edge in edges {
+      (fit.block_of[edge.from] == fit.block_of[edge.to])
+        == (fit.values[edge.from] == fit.values[edge.to])
+    })
+    and lists_inner_edges(fit.blocks, fit.block_of, edges)
+    and are_joined(fit.block_of, edges)
+}
+
+// Whether each node is listed by the block that `block_of` names, and by no other. No block is
+// empty, its nodes ascend, and the blocks are in the order of their first nodes.
+pub spec fn lists_each_node_once(blocks: [Block], block_of: [Int]) -> Bool {
+  (every number in block_of { 0 <= number < blocks.size })
+    and (every number, block in blocks {
+      block.nodes.size > 0
+        and block.nodes == range_list(0, block_of.size).filter(node => block_of[node] == number)
+    })
+    and every number in 1..blocks.size { blocks[number - 1].nodes[0] < blocks[number].nodes[0] }
+}
+
+// Whether each block lists just the edges that have both ends in it, in ascending order.
+pub spec fn lists_inner_edges(blocks: [Block], block_of: [Int], edges: [Edge]) -> Bool {
+  are_in_range(edges, block_of.size) and every number, block in blocks {
+    block.edges == range_list(0, edges.size).filter(at => {
+      block_of[edges[at].from] == number and block_of[edges[at].to] == number
+    })
+  }
+}
+
+// Whether no block can be divided in two without cutting an edge that's inside a block.
+pub spec fn are_joined(block_of: [Int], edges: [Edge]) -> Bool {
+  are_in_range(edges, block_of.size) and every sides: Sides {
+    if sides.is_left.size == block_of.size
+        and (every edge in edges {
+          if block_of[edge.from] == block_of[edge.to] {
+            sides.is_left[edge.from] == sides.is_left[edge.to]
+          }
+        }) {
+      sides.divides_none(block_of)
     }
   }
 }
@@ -124,6 +173,36 @@ pub spec fn is_path(steps: [Int], edges: [Edge], from: Int, to: Int) -> Bool {
   0 <= last < edges.size
     and edges[last].to == to
     and is_path(steps[..steps.size - 1], edges, from, edges[last].from)
+}
+
+// No node is left out of the blocks, or listed twice.
+pub proof fn each_node_is_in_one_block(blocks: [Block], block_of: [Int], node: Int, number: Int) {
+  require lists_each_node_once(blocks, block_of)
+  require 0 <= node < block_of.size, 0 <= number < blocks.size
+
+  claim 0 <= block_of[node] < blocks.size
+  claim blocks[number].nodes.count_of(node) == if number == block_of[node] { 1 } else { 0 }
+
+  counted_once(block_of, node, number, block_of.size)
+}
+
+proof fn counted_once(block_of: [Int], node: Int, number: Int, count: Int) {
+  require 0 <= node < block_of.size, 0 <= count <= block_of.size
+
+  claim range_list(0, count).filter(each => block_of[each] == number).count_of(node)
+    == if node < count and number == block_of[node] { 1 } else { 0 }
+
+  if count > 0 { counted_once(block_of, node, number, count - 1) }
+}
+
+// An edge between two blocks has room to spare.
+pub proof fn other_edges_have_room(fit: Fit, edges: [Edge], at: Int) {
+  require has_right_blocks(fit, edges), satisfies(fit.values, edges), 0 <= at < edges.size
+  require fit.block_of[edges[at].from] != fit.block_of[edges[at].to]
+
+  claim not fit.values[edges[at].to].is_at_most(fit.values[edges[at].from])
+
+  fit.values[edges[at].from].equals_by_value(fit.values[edges[at].to])
 }
 
 // Two nodes that lead to each other have equal values.
