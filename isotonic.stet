@@ -28,6 +28,10 @@ pub fn least_squares(nodes: [Node], edges: [Edge]) -> Fit fails Problem {
   }
 
   claim if succeeds { rules.has_right_blocks(result, edges) }
+  claim if succeeds {
+    rules.is_worst_change(result.worst_change, nodes, result.values)
+  }
+
   claim if succeeds { rules.is_closest(result.values, nodes, edges) }
   claim if succeeds {
     every block in result.blocks { rules.takes_its_mean(block, result.values, nodes) }
@@ -62,6 +66,10 @@ pub fn least_worst_change(nodes: [Node], edges: [Edge]) -> Fit fails Problem {
   }
 
   claim if succeeds { rules.has_right_blocks(result, edges) }
+  claim if succeeds {
+    rules.is_worst_change(result.worst_change, nodes, result.values)
+  }
+
   claim if succeeds {
     rules.no_change_exceeds(result.worst_change, nodes, result.values)
   }

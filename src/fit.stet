@@ -1,6 +1,6 @@
 // What a caller gets back.
 
-part proofs/blocks
+part proofs/blocks, proofs/greatest_change
 
 import ./fraction { Fraction }
 import ./input { Edge, Node, are_in_range, pull }
@@ -33,6 +33,9 @@ pub data Block {
 pub fn describe(nodes: [Node], edges: [Edge], take values: List<Fraction>) -> Fit {
   claim result.values == old values
   claim if are_in_range(edges, result.values.size) { rules.has_right_blocks(result, edges) }
+  claim if result.values.size == nodes.size and (every node in nodes { node.weight > 0 }) {
+    rules.is_worst_change(result.worst_change, nodes, result.values)
+  }
 
   level = level_edges(values, edges)
   block_of = number_pieces(values.size, edges, level)
@@ -100,13 +103,31 @@ fn blocks_without_edges(values: [Fraction], block_of: [Int]) -> List<Block> {
 }
 
 fn worst_change(nodes: [Node], values: [Fraction]) -> Fraction {
+  spec is_sound = values.size == nodes.size and every node in nodes { node.weight > 0 }
+
+  claim if is_sound { rules.is_worst_change(result, nodes, values) }
+
   var top = Whole(0), bottom = Whole(1)
   for index, value in values {
+    invariant bottom.exact() > 0
+    invariant if is_sound {
+      is_worst_so_far(top.exact(), bottom.exact(), nodes, values, index)
+    }
+
     change = pull(nodes[index], value).abs()
+    proof if is_sound {
+      one_more_change(top.exact(), bottom.exact(), change.exact(), nodes, values, index)
+    }
+
     if change.mul(bottom).compare(top.mul(value.bottom)) > 0 {
       (top, bottom) = (change, value.bottom)
     }
   }
 
-  Fraction.of_wholes(top, bottom)
+  worst = Fraction.of_wholes(top, bottom)
+  proof if is_sound {
+    reduced_is_worst(worst, top.exact(), bottom.exact(), nodes, values)
+  }
+
+  worst
 }

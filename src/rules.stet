@@ -142,6 +142,15 @@ pub spec fn no_change_exceeds(limit: Fraction, nodes: [Node], values: [Fraction]
   }
 }
 
+// Whether this is the greatest of the nodes' changes, or 0 if there are no nodes.
+pub spec fn is_worst_change(worst: Fraction, nodes: [Node], values: [Fraction]) -> Bool {
+  no_change_exceeds(worst, nodes, values)
+    and (worst.top.exact() == 0 or any index, value in values {
+      change(nodes[index], value.top.exact(), value.bottom.exact()) * worst.bottom.exact()
+        == worst.top.exact() * value.bottom.exact()
+    })
+}
+
 pub spec fn Rival.changes_less_than(self, limit: Fraction, nodes: [Node]) -> Bool {
   limit.top.exact() > 0 and @units.size == nodes.size and every index, node in nodes {
     change(node, @units[index], @scale) * limit.bottom.exact() < limit.top.exact() * @scale
