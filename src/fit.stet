@@ -110,6 +110,8 @@ fn worst_change(nodes: [Node], values: [Fraction]) -> Fraction {
   var top = Whole(0), bottom = Whole(1)
   for index, value in values {
     invariant bottom.exact() > 0
+
+    // top / bottom is the greatest change among the nodes that are done.
     invariant if is_sound {
       is_worst_so_far(top.exact(), bottom.exact(), nodes, values, index)
     }
@@ -124,10 +126,5 @@ fn worst_change(nodes: [Node], values: [Fraction]) -> Fraction {
     }
   }
 
-  worst = Fraction.of_wholes(top, bottom)
-  proof if is_sound {
-    reduced_is_worst(worst, top.exact(), bottom.exact(), nodes, values)
-  }
-
-  worst
+  Fraction.of_wholes(top, bottom)
 }

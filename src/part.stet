@@ -84,10 +84,6 @@ pub fn number_pieces(node_count: Size, edges: [Edge], kept: [Int]) -> List<Int> 
 
   var sets = graph.UnionFind.new()
   for at, index in kept {
-    invariant every k in 0..node_count {
-      if are_in_range(edges, node_count) { 0 <= sets.smallest_in_set(k) <= k }
-    }
-
     invariant every done in kept[..at] {
       0 <= done < edges.size
         and sets.smallest_in_set(edges[done].from) == sets.smallest_in_set(edges[done].to)

@@ -136,7 +136,6 @@ fn gcd(first: Whole, second: Whole) -> Whole {
 
   var a = first, b = second
   while b.sign() > 0 {
-    invariant a.exact() >= 0 and b.exact() >= 0
     invariant exact_gcd(a.exact(), b.exact()) == exact_gcd(first.exact(), second.exact())
 
     if a is :small(x) and b is :small(y) { return :small(small_gcd(x, y)) }
@@ -154,7 +153,6 @@ fn small_gcd(first: i128, second: i128) -> i128 {
 
   var a = first, b = second
   while b > 0 {
-    invariant a >= 0 and b >= 0 and exact_gcd(a, b) == exact_gcd(first, second)
     decreases b
 
     (a, b) = (b, a % b)

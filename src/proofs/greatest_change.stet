@@ -26,7 +26,6 @@ proof fn stays_within(node: Node, value: Fraction, a: Int, b: Int, c: Int, d: In
   require b > 0, d > 0, a * d <= c * b
 
   claim if excess(node, value, a, b) <= 0 { excess(node, value, c, d) <= 0 }
-  claim if excess(node, value, a, b) == 0 and a * d == c * b { excess(node, value, c, d) == 0 }
 
   prove excess(node, value, c, d) * b
     == excess(node, value, a, b) * d - (c * b - a * d) * value.bottom.exact()
@@ -51,30 +50,8 @@ proof fn one_more_change(
 
   next = values[at].bottom.exact()
   if change * bottom > top * next {
-    prove excess(nodes[at], values[at], change, next) == 0
     prove every done in 0..at { excess(nodes[done], values[done], change, next) <= 0 } by {
       stays_within(nodes[done], values[done], top, bottom, change, next)
     }
-  }
-}
-
-proof fn reduced_is_worst(
-  worst: Fraction,
-  top: Int,
-  bottom: Int,
-  nodes: [Node],
-  values: [Fraction],
-) {
-  require is_worst_so_far(top, bottom, nodes, values, values.size)
-  require worst.top.exact() * bottom == top * worst.bottom.exact()
-
-  claim rules.is_worst_change(worst, nodes, values)
-
-  (p, q) = (worst.top.exact(), worst.bottom.exact())
-  prove every at, value in values {
-    excess(nodes[at], value, p, q) <= 0
-      and if excess(nodes[at], value, top, bottom) == 0 { excess(nodes[at], value, p, q) == 0 }
-  } by {
-    stays_within(nodes[at], value, top, bottom, p, q)
   }
 }

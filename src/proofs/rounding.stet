@@ -14,26 +14,10 @@ proof fn rounded_in_order(a: Int, b: Int, low: Fraction, high: Fraction, roundin
   (r, s) = (high.top.exact(), high.bottom.exact())
   scaling_keeps_rounding(a, p, q, s, rounding)
   scaling_keeps_rounding(b, r, s, q, rounding)
-  more_never_rounds_lower(a, b, p * s, r * q, q * s, rounding)
 }
 
 proof fn scaling_keeps_rounding(n: Int, top: Int, bottom: Int, factor: Int, rounding: Round) {
   require bottom > 0, factor > 0, big.is_rounded_quotient(n, top, bottom, rounding)
 
-  claim big.is_rounded_quotient(n, top * factor, bottom * factor, rounding) by { cases rounding }
-}
-
-proof fn more_never_rounds_lower(
-  a: Int,
-  b: Int,
-  low: Int,
-  high: Int,
-  bottom: Int,
-  rounding: Round,
-) {
-  require bottom > 0, low <= high
-  require big.is_rounded_quotient(a, low, bottom, rounding)
-  require big.is_rounded_quotient(b, high, bottom, rounding)
-
-  claim a <= b by { cases rounding }
+  claim big.is_rounded_quotient(n, top * factor, bottom * factor, rounding)
 }

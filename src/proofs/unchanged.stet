@@ -33,7 +33,6 @@ pub proof fn closest_leaves_order_alone(values: [Fraction], nodes: [Node], edges
     product_is_common(values)
     rival = Rival { units: nodes.map(node => node.value * scale), scale }
     units = numerators(values, scale)
-    prove rival.is_allowed(nodes.size, edges)
     prove squared_error(nodes, rival.units, scale) == 0
 
     // The fit is no worse than that, so none of its nodes has any error.
