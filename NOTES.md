@@ -12,6 +12,8 @@
 4. In squared-error mode, each block takes exactly its weighted mean, so the weighted total is preserved.
 5. In worst-change mode, no other values that satisfy the edges have a smaller worst change.
 6. Nothing is rounded and nothing overflows, whatever the values and weights.
+7. Each node is in exactly one block, which `block_of` points to, and a block lists just the edges that bind it.
+8. A Fraction is in lowest terms, so == compares values. Values that are all rounded in the same way still satisfy every edge.
 
 ## Other rules
 Many fits have the least worst change. The one that's returned doesn't depend on how the nodes and edges are numbered, and is chosen like this:

@@ -35,20 +35,34 @@ A value is any Int, and a weight is any positive Int, which is 1 if you leave it
 | `block_of` | The index of each node's block |
 | `worst_change` | The greatest of any node's weight times the distance that it moved |
 
-A `Fraction` is in lowest terms and prints as `22/3`. It has `==`, `compare(other)`, `numerator()`, `denominator()`, `to_float()` and `to_int(rounding)`, and `Fraction(22, 3)` makes one. Values that are all rounded in the same way, such as `:half_even`, still satisfy every edge.
+A `Fraction` is in lowest terms and prints as `22/3`. It has `==`, `compare(other)`, `numerator()`, `denominator()`, `to_float()` and `to_int(rounding)`, and `Fraction(22, 3)` makes one, or panics if the denominator isn't positive. Values that are all rounded in the same way, such as `:half_even`, still satisfy every edge.
 
 ## How sure you can be
 
-The searches aren't proved. Instead, **every call checks its own answer,** and panics if a check fails. It's proved that any answer which passes those checks has these properties, in exact arithmetic:
+Each proof is about the calls that return, and takes the claims of Stet's `big` and `graph` packages as given.
+
+**Checked on every call.** The searches aren't proved. Instead, every call checks its own answer, and panics if a check fails. It's proved that any answer which passes those checks has these properties, in exact arithmetic:
 
 - Every edge holds, so nodes on a cycle have equal values.
 - Values that already satisfy every edge come back unchanged.
-- From `least_squares`, no other fractions that satisfy the edges have a smaller squared error. The weighted total is preserved, and each block's value is the weighted mean of the nodes that it lists.
-- From `least_worst_change`, no node changes by more than `worst_change`, and no other fractions that satisfy the edges keep every change below it.
+- From `least_squares`, no other fractions that satisfy the edges have a smaller squared error. The weighted total is preserved, and each block's value is the weighted mean of its nodes.
+- From `least_worst_change`, no other fractions that satisfy the edges keep every change below `worst_change`.
 
-It's also proved that a call only fails for the bad input above, and always refuses that.
+**Proved of the code itself,** in both modes:
 
-The rest is only tested, mostly against textbook formulas on small random graphs: that a call finishes and passes its checks, which nodes and edges each block lists, `block_of`, the `worst_change` from `least_squares`, which of the equally good fits `least_worst_change` picks, and a Fraction's lowest terms, rounding and printing.
+- A call only fails for the bad input above, and always refuses that. Unless the input is too large, the failure names the first bad weight, or else the first bad edge.
+- Each node is in exactly one block, `block_of` points to it, and the block has the node's value. No block is empty, and they're in the order of their first nodes.
+- A block lists just the edges between its nodes, and those join all of its nodes together. Every other edge has room to spare. A block's nodes and edges are in ascending order.
+- `worst_change` is the greatest of the nodes' changes.
+- `Fraction(n, d)` is n/d. Every Fraction is in lowest terms, as `numerator()` and `denominator()` give it, and `==` and `compare` go by value.
+- `to_int` rounds as it's told to, gives an answer for any fraction within an Int's range, and never reverses the order of two fractions that are rounded in the same way.
+
+**Only tested:**
+
+- That a call finishes, and passes its checks without a panic. Both modes are compared with textbook formulas on graphs of 6 nodes, and run on graphs of up to 50,000.
+- Which of the equally good fits `least_worst_change` picks, so also that a node which conflicts with no other keeps its value. That's compared with a slow model of the rules in NOTES.md, on graphs of 6 nodes.
+- That every fitted value is within an Int's range.
+- That `to_float` gives the nearest float, and how a Fraction and a failure print.
 
 ## Speed
 
