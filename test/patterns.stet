@@ -9,6 +9,41 @@ const node_count = 80_000
 // This is over ten times what any of them should take.
 const time_limit = 5s
 
+type Shape = chain | two_way | fence | ladder | broom | fan
+type Pattern = alternating | widening | falling | valley
+
+fn edges_of(shape: Shape) -> List<Edge> {
+  var pairs = List<(Int, Int)>()
+  for to in 1..node_count {
+    match shape {
+      :chain => pairs.push((to - 1, to))
+      :two_way => pairs.extend([(to - 1, to), (to, to - 1)])
+      :fence => pairs.push((to - to % 2, to - 1 + to % 2))
+      :ladder => {
+        if to % 3 > 0 { pairs.push((to - 1, to)) }
+        if to >= 3 { pairs.push((to - 3, to)) }
+      }
+      :broom => pairs.push((min(to - 1, node_count / 2), to))
+      :fan => pairs.extend([(to - 1, to), (0, to)])
+    }
+  }
+
+  pairs.map(((from, to)) => Edge { from, to })
+}
+
+fn nodes_of(pattern: Pattern, is_weighted: Bool) -> List<Node> {
+  List.filled_by(node_count, at => {
+    value = match pattern {
+      :alternating => -(at % 2) * node_count * node_count - at
+      :widening => if at % 2 == 0 { at } else { -at }
+      :falling => -at
+      :valley => (at - node_count / 2).abs()
+    }
+
+    Node { value, weight: if is_weighted { at + 1 } else { 1 } }
+  })
+}
+
 fn is_quick(nodes: [Node], edges: [Edge]) -> Bool {
   limits = tasks.Limits { cpu: :total(time_limit) }
   _ = tasks.isolated(
@@ -22,10 +57,25 @@ fn is_quick(nodes: [Node], edges: [Edge]) -> Bool {
   true
 }
 
-fn main() -> u8 {
-  edges = List.filled_by(node_count - 1, to => Edge { from: to + 1, to })
-  nodes =
-    List.filled_by(node_count, at => { Node { value: at % 2 * node_count * node_count + at } })
+// A problem is no harder upside down, but a search may find it so.
+fn is_quick_both_ways(nodes: [Node], edges: [Edge]) -> Bool {
+  negated = nodes.map(node => Node { ..node, value: -node.value })
+  reversed = edges.map(edge => Edge { from: edge.to, to: edge.from })
+  is_quick(nodes, edges) and is_quick(negated, reversed)
+}
 
-  if is_quick(nodes, edges) { 0 } else { 1 }
+fn main() -> u8 {
+  var exit_code: u8 = 0
+  for shape in Shape.all {
+    for pattern in Pattern.all {
+      for is_weighted in [false, true] {
+        if not is_quick_both_ways(nodes_of(pattern, is_weighted), edges_of(shape)) {
+          Console.print("failed: {shape} {pattern}, weighted: {is_weighted}")
+          exit_code = 1
+        }
+      }
+    }
+  }
+
+  exit_code
 }
