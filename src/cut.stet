@@ -26,6 +26,9 @@ const cut_off: u32 = 0xffff_ffff
 const lift_cost = 128
 const fill_reward = 1024
 
+// The wait before the next pull is the number of rounds so far, divided by this.
+const pull_spacing = 4
+
 type Flow {
   // A node's arcs are arcs[starts[node]..starts[node + 1]].
   starts: List<u32>,
@@ -44,12 +47,18 @@ type Flow {
 }
 
 pub fn minimum_cut(take surpluses: List<Whole>, edges: [Edge]) -> Cut {
-  var flow = Flow(surpluses, edges)
+  var flow = Flow(surpluses, edges), round = 0, next_pull = 0
   loop {
-    var active = flow.measure_heights()
+    active = flow.measure_heights()
     if active.is_empty() { break }
 
-    while not active.is_empty() and flow.patience > 0 { active = flow.sweep(active) }
+    // Pulling can undo what pushing has done, so it's tried less and less often. Pushing always
+    // finishes once it's left alone for long enough.
+    round += 1
+    if not flow.push_surpluses(active) and round >= next_pull {
+      flow.pull_shortages()
+      next_pull = round + round / pull_spacing
+    }
   }
 
   Cut { is_upper: flow.heights.map(height => height == cut_off), flows: take flow.flows }
@@ -111,6 +120,28 @@ fn Flow.measure_heights(edit self) -> List<u32> {
   @next_arcs.copy_from(@starts)
   @patience = @arcs.size
   active
+}
+
+// Sweeps until patience runs out. Returns whether every surplus was used up or cut off by then.
+fn Flow.push_surpluses(edit self, take active: List<u32>) -> Bool {
+  while not active.is_empty() and @patience > 0 { active = @sweep(active) }
+  active.is_empty()
+}
+
+// Moves the shortages toward the surpluses, and leaves the heights to be measured again.
+//
+// Surpluses merge as they're pushed. That can leave a large one to visit many small shortages in
+// turn, which takes quadratic time. Pulling merges the shortages too.
+fn Flow.pull_shortages(edit self) {
+  @mirror()
+  _ = @push_surpluses(@measure_heights())
+  @mirror()
+}
+
+// Swaps surpluses with shortages, and turns every edge around. Each still carries the same flow.
+fn Flow.mirror(edit self) {
+  for edit surplus in @surpluses { surplus = Whole(0).sub(surplus) }
+  for edit arc in @arcs { arc.is_outgoing = not arc.is_outgoing }
 }
 
 // Pushes each active node's surplus downhill, starting with the highest so that surpluses merge on
