@@ -35,6 +35,11 @@ test "a node with room to spare goes halfway between its extremes" {
   expect shown(least_worst_change(unweighted([10, 8, 0]), edges)) == "5 9 5"
 }
 
+test "a node stays where it is if the one it conflicts with has to come down to it anyway" {
+  edges = arrows([(0, 1), (0, 2)])
+  expect shown(least_worst_change(unweighted([100, 60, 0]), edges)) == "50 60 50"
+}
+
 test "nodes on a cycle get equal values" {
   edges = arrows([(0, 1), (1, 2), (2, 0), (2, 3)])
   expect shown(least_worst_change(unweighted([1, 2, 4, 9]), edges)) == "5/2 5/2 5/2 9"
