@@ -7,14 +7,14 @@ import ./helpers { chain }
 
 const node_count = 60
 
-fn random_nodes(edit rng: random.Rng, limit: Int) -> List<Node> {
+pub fn random_nodes(edit rng: random.Rng, limit: Int) -> List<Node> {
   List.filled_by(node_count, _ => {
     Node { value: rng.between(-limit, limit), weight: rng.between(1, limit) }
   })
 }
 
 // Most edges go a little way forward. The few that go back make cycles.
-fn random_edges(edit rng: random.Rng) -> List<Edge> {
+pub fn random_edges(edit rng: random.Rng) -> List<Edge> {
   List.filled_by(rng.below(3 * node_count), _ => {
     from = rng.below(node_count)
     Edge { from, to: rng.between(max(from - 1, 0), min(from + 9, node_count - 1)) }
