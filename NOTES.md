@@ -14,11 +14,13 @@
 6. Nothing is rounded and nothing overflows, whatever the values and weights.
 7. Each node is in exactly one block, which `block_of` points to, and a block lists just the edges that bind it.
 8. A Fraction is in lowest terms, so == compares values. Values that are all rounded in the same way still satisfy every edge.
+9. In both modes, no node can be brought nearer to its own value without breaking an edge or moving another node further.
 
 ## Other rules
 Many fits have the least worst change. The one that's returned doesn't depend on how the nodes and edges are numbered, and is chosen like this:
 - A node only moves toward nodes that it conflicts with, and never past them all. So a node that conflicts with none keeps its value.
 - Conflicts that share no node on their paths, even by way of other conflicts, are settled separately, each with its own least worst change.
 - Within that limit, a node goes as near as it can to halfway between the greatest value that leads to it and the least value that it leads to.
+- Then the nodes that were raised come back down toward their own values as far as the edges allow, and after them, those that were lowered go back up.
 
 If several things are wrong with the input, the failure names the first bad weight, or if there's none, the first bad edge. Input that's too large is refused as that, before either is looked at.

@@ -57,7 +57,8 @@ pub fn least_squares(nodes: [Node], edges: [Edge]) -> Fit fails Problem {
 }
 
 // Returns values that satisfy every edge and have the least worst change, where a node's change is
-// its weight times the distance that it moves. A node that conflicts with no other keeps its value.
+// its weight times the distance that it moves. No node can be brought nearer to its own value
+// without moving another one further, and a node that conflicts with no other keeps its value.
 pub fn least_worst_change(nodes: [Node], edges: [Edge]) -> Fit fails Problem {
   claim succeeds == input.is_valid(nodes, edges)
   claim if fails problem { input.is_first_problem(problem, nodes, edges) }

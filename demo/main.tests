@@ -6,6 +6,6 @@ test "the demo mends the price list in both modes" {
   expect code == 0
   lines = stdout.out.utf8_lossy()
   expect lines.contains("  house 750 g   1090 -> 1113 (exactly 7790/7)\n")
-  expect lines.contains("  house 750 g   1090 -> 1120 (exactly 1120)\n")
+  expect lines.contains("  house 750 g   1090 -> 1117 (exactly 3350/3)\n")
   expect lines.count("bound by house 500 g <= reserve 500 g") == 2
 }

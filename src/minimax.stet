@@ -15,8 +15,18 @@ import ./whole { Whole }
 // A fraction that isn't in lowest terms, since most of these are only compared and then dropped.
 data Ratio { top: Whole, bottom: Whole }
 
+fn Ratio.new(n: Int) -> Ratio { Ratio { top: Whole(n), bottom: Whole(1) } }
+
 fn Ratio.exceeds(self, other: Ratio) -> Bool {
   @top.mul(other.bottom).compare(other.top.mul(@bottom)) > 0
+}
+
+fn Ratio.at_most(self, limit: Int) -> Ratio {
+  if @exceeds(Ratio(limit)) { Ratio(limit) } else { self }
+}
+
+fn Ratio.at_least(self, limit: Int) -> Ratio {
+  if Ratio(limit).exceeds(self) { Ratio(limit) } else { self }
 }
 
 // Two nodes, and the change that it takes for them to meet.
@@ -47,6 +57,7 @@ pub fn solve(nodes: [Node], edges: [Edge]) -> Solution {
 
     members = group.node_ids.map(id => nodes[id])
     downward = Reach.downward(members.size, group.edges)
+    upward = Reach.upward(members.size, group.edges)
     conflict = costliest_conflict(members, downward)
     if conflict.cost.compare(worst) > 0 {
       worst = conflict.cost
@@ -55,24 +66,37 @@ pub fn solve(nodes: [Node], edges: [Edge]) -> Solution {
 
     (lows, highs) = (shifted(members, conflict.cost, -1), shifted(members, conflict.cost, 1))
     lifters = downward.best((a, b) => lows[a].exceeds(lows[b]))
-    limiters = Reach.upward(members.size, group.edges).best((a, b) => highs[b].exceeds(highs[a]))
+    limiters = upward.best((a, b) => highs[b].exceeds(highs[a]))
 
     // Each of these three never decreases along an edge, so neither does their median.
+    var draft = List<Ratio>()
     for node, id in group.node_ids {
       middle = Ratio { top: Whole(floors[id]).add(Whole(ceilings[id])), bottom: Whole(2) }
-      value = clamped(middle, lows[lifters[node]], highs[limiters[node]])
-      values[id] = Fraction.of_wholes(value.top, value.bottom)
+      draft.push(clamped(middle, lows[lifters[node]], highs[limiters[node]]))
+    }
+
+    for node, value in moved_back(members, draft, downward, upward) {
+      values[group.node_ids[node]] = Fraction.of_wholes(value.top, value.bottom)
     }
   }
 
   Solution { values, path }
 }
 
+// Brings each node back toward its own value, as far as the edges allow. Those that were raised go
+// first, and then those that were lowered. The draft has to satisfy every edge.
+fn moved_back(nodes: [Node], draft: [Ratio], downward: Reach, upward: Reach) -> List<Ratio> {
+  lows = List.filled_by(nodes.size, node => draft[node].at_most(nodes[node].value))
+  lifters = downward.best((a, b) => lows[a].exceeds(lows[b]))
+  highs = List.filled_by(nodes.size, node => lows[lifters[node]].at_least(nodes[node].value))
+  upward.best((a, b) => highs[b].exceeds(highs[a])).map(limiter => highs[limiter])
+}
+
 // This is Newton's method. Each round lets every node drop as far as the allowance so far permits,
 // pairs each node with the one below it that's then the highest, and raises the allowance to what
 // the costliest of those pairs needs. A few rounds are usually enough.
 fn costliest_conflict(nodes: [Node], downward: Reach) -> Conflict {
-  var allowance = Ratio { top: Whole(0), bottom: Whole(1) }, from = 0, to = 0
+  var allowance = Ratio(0), from = 0, to = 0
   loop {
     cost = Fraction.of_wholes(allowance.top, allowance.bottom)
     lows = shifted(nodes, cost, -1)

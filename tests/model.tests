@@ -115,6 +115,27 @@ fn costliest(nodes: [Node], among: [Conflict]) -> Ratio {
 
 // The one fit that NOTES.md picks from those with the least worst change.
 pub fn worst_change_values(nodes: [Node], edges: [Edge]) -> List<Ratio> {
+  moved_back(nodes, edges, moved_back(nodes, edges, halfway_values(nodes, edges), -1), 1)
+}
+
+// Puts back each node whose own value lies in this direction, downward for -1 and upward for 1, and
+// then lets the edges that this breaks undo as much of it as they need to.
+fn moved_back(nodes: [Node], edges: [Edge], draft: [Ratio], direction: Int) -> List<Ratio> {
+  var values = all_nodes.map(node => extreme([draft[node], ratio(nodes[node].value, 1)], direction))
+  while edges.first_where(edge => values[edge.from].compare(values[edge.to]) > 0) is some(broken) {
+    (mover, holder) = if direction < 0 {
+      (broken.to, broken.from)
+    } else {
+      (broken.from, broken.to)
+    }
+
+    values[mover] = values[holder]
+  }
+
+  values
+}
+
+fn halfway_values(nodes: [Node], edges: [Edge]) -> List<Ratio> {
   all_conflicts = conflicts(nodes, edges)
   all_nodes.map(node => {
     limit = costliest(nodes, settled_with(node, all_conflicts))

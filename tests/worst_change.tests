@@ -26,13 +26,22 @@ test "two conflicts that only touch at a tie are settled separately" {
 
 test "two conflicts that share a node have one limit" {
   // By themselves, the first two nodes would meet at 1.
-  nodes = weighted([(10, 1), (0, 9), (-90, 1)])
-  expect shown(least_worst_change(nodes, arrows([(0, 1), (0, 2)]))) == "-40 5 -40"
+  edges = arrows([(0, 1), (0, 2)])
+  expect shown(least_worst_change(weighted([(10, 1), (0, 9), (-90, 1)]), edges)) == "-40 0 -40"
+
+  nodes = weighted([(10, 1), (0, 9), (9, 1), (109, 1)])
+  expect shown(least_worst_change(nodes, edges + arrows([(3, 2)]))) == "5 5 59 59"
 }
 
-test "a node with room to spare goes halfway between its extremes" {
+test "a node with room to spare keeps its value" {
   edges = arrows([(0, 1), (0, 2)])
-  expect shown(least_worst_change(unweighted([10, 8, 0]), edges)) == "5 9 5"
+  expect shown(least_worst_change(unweighted([10, 8, 0]), edges)) == "5 8 5"
+}
+
+test "a node that was raised moves back before one that was lowered" {
+  // Going halfway leaves the first two nodes at 50 and 70, and either could close the gap.
+  edges = arrows([(0, 1), (0, 2), (3, 2)])
+  expect shown(least_worst_change(unweighted([100, 40, 0, 200]), edges)) == "50 50 100 100"
 }
 
 test "a node stays where it is if the one it conflicts with has to come down to it anyway" {
