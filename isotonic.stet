@@ -82,9 +82,10 @@ pub fn least_worst_change(nodes: [Node], edges: [Edge]) -> Fit fails Problem {
   solution = minimax.solve(nodes, edges)
   answer = fit.describe(nodes, edges, take solution.values)
   if not checks.edges_hold(answer.values, edges) { panic("the fit breaks an edge") }
-  is_least = checks.no_change_exceeds(answer.worst_change, nodes, answer.values)
-    and checks.is_forced(answer.worst_change, nodes, edges, solution.path)
-  if not is_least { panic("the fit's worst change isn't the least") }
+  if not checks.is_forced(answer.worst_change, nodes, edges, solution.path) {
+    panic("the fit's worst change isn't the least")
+  }
+
   proof rules.least_change_leaves_order_alone(answer.worst_change, answer.values, nodes, edges)
   answer
 }

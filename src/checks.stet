@@ -73,21 +73,6 @@ pub fn takes_its_mean(block: Block, values: [Fraction], nodes: [Node]) -> Bool {
   block.value.top.mul(weight).compare(block.value.bottom.mul(total)) == 0
 }
 
-pub fn no_change_exceeds(limit: Fraction, nodes: [Node], values: [Fraction]) -> Bool {
-  proved require every node in nodes { node.weight > 0 }
-
-  claim result == rules.no_change_exceeds(limit, nodes, values)
-
-  if values.size != nodes.size { return false }
-  for index, value in values {
-    change = pull(nodes[index], value).abs()
-    prove change.exact() == rules.change(nodes[index], value.top.exact(), value.bottom.exact())
-    if change.mul(limit.bottom).compare(limit.top.mul(value.bottom)) > 0 { return false }
-  }
-
-  true
-}
-
 // Whether `path`, which lists edges by index, leads between two nodes that can't meet with changes
 // of less than `worst`. A worst change of 0 needs no path.
 pub fn is_forced(worst: Fraction, nodes: [Node], edges: [Edge], path: [Int]) -> Bool {

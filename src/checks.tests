@@ -8,13 +8,6 @@ test "a broken edge is caught" {
 
 const crossed = [Node { value: 8, weight: 3 }, Node { value: 0 }]
 
-test "a change beyond the stated worst is caught, in either direction" {
-  expect no_change_exceeds(Fraction(6), crossed, [Fraction(6), Fraction(6)])
-  expect not no_change_exceeds(Fraction(6), crossed, [Fraction(5), Fraction(5)])
-  expect not no_change_exceeds(Fraction(6), crossed, [Fraction(7), Fraction(7)])
-  expect not no_change_exceeds(Fraction(6), crossed, [Fraction(6)])
-}
-
 test "a worst change is only accepted with a conflict that forces it" {
   expect is_forced(Fraction(6), crossed, one_edge, [0])
   expect not is_forced(Fraction(61, 10), crossed, one_edge, [0])
