@@ -2,6 +2,7 @@
 
 ## Open questions
 - **Do weights count in the worst change?** SPEC.md doesn't say. Here they do: a node's change is its weight times the distance that it moves. With every weight left at 1, that's the plain distance.
+- **Should the lesser changes be minimized too, in worst-change mode?** Here no move is needless, but one node may move a lot to spare another a little, if both are settled along with a costlier conflict. The alternative is to minimize the second worst change, then the third, and so on, which takes a slower search.
 - **Is a tie a block?** Here it is. A block is all the nodes that end up equal and are joined by edges, even if they were equal to begin with. The edges that bind it are all the edges between its nodes.
 - **May a weight be 0?** Here it may not, since such a node has no one closest value, and a block of them has no mean.
 

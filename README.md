@@ -26,6 +26,8 @@ demo/main.stet mends a price list in both modes. Run it with `stet run demo/main
 | `least_squares(nodes, edges)` | The sum of each node's weight times the square of the distance that it moves |
 | `least_worst_change(nodes, edges)` | The greatest of any node's weight times the distance that it moves |
 
+In both, no node can be brought nearer to its own value without breaking an edge or moving another node further.
+
 A value is any Int, and a weight is any positive Int, which is 1 if you leave it out. Edges name nodes by index, and may form cycles. A call fails with `:weight_not_positive(node)` or `:edge_out_of_range(edge)`, or with `:too_large` beyond 2^30 nodes or edges. Otherwise it returns a `Fit`:
 
 | Field | What it holds |
@@ -60,17 +62,21 @@ Each proof is about the calls that return, and takes the claims of Stet's `big` 
 **Only tested:**
 
 - That a call finishes, and passes its checks without a panic. Both modes are compared with textbook formulas on graphs of 6 nodes, and run on graphs of up to 50,000.
+- That `least_worst_change` moves no node needlessly, on graphs of 6 and 60 nodes. Its claims only limit the worst change.
 - Which of the equally good fits `least_worst_change` picks, so also that a node which conflicts with no other keeps its value. That's compared with a slow model of the rules in NOTES.md, on graphs of 6 nodes.
 - That every fitted value is within an Int's range.
 - That `to_float` gives the nearest float, and how a Fraction and a failure print.
+- How long a call takes. test/patterns.stet limits that for `least_squares`, on long, thin graphs of 80,000 nodes.
 
 ## Speed
 
-These are the ranges over the shapes in test/large.stet, such as chains, trees and grids, on one core and with the checks included. A grid of pure noise is the slowest.
+These are the ranges over the shapes in test/large.stet, such as chains, trees and grids, on one core and with the checks included. Grids and random graphs of pure noise are the slowest of them.
 
 | Nodes | `least_squares` | `least_worst_change` |
 |-|-|-|
-| 100,000 | 0.02 to 0.7 s | up to 0.1 s |
-| 1,000,000 | 0.2 to 32 s | 0.2 to 2.4 s |
+| 100,000 | 0.02 to 0.8 s | 0.02 to 0.13 s |
+| 1,000,000 | 0.3 to 33 s | 0.4 to 3.6 s |
 
 Values and weights that both use all 64 bits take two to six times as long. A million nodes with three million edges need about 650 MB.
+
+Those aren't bounds, and `least_squares` can take quadratic time. The slowest input that's known is a grid three nodes wide, whose values and weights span ten or more orders of magnitude. It takes 9 s for 100,000 nodes and 50 s for 200,000.
