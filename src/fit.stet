@@ -17,6 +17,16 @@ pub data Fit {
   block_of: List<Int>,
   // The greatest, over all nodes, of the weight times the distance moved.
   worst_change: Fraction,
+  // For each block, the new weighted total of its nodes minus the old.
+  block_changes: List<Fraction>,
+}
+
+// The new weighted total minus the old. Its denominator can be as long as those of all the blocks
+// put together, so it's only added up for a caller who asks.
+pub fn Fit.total_change(self) -> Fraction {
+  // Adding in batches makes fewer passes over a long total. Their size was chosen by timing.
+  changes = @block_changes.filter(change => change.top.sign() != 0)
+  fraction.sum(changes.chunks(64).map(batch => fraction.sum(batch)))
 }
 
 // Nodes that end up with the same value and are joined by edges. A node that's pooled with no other
@@ -56,7 +66,14 @@ pub fn describe(nodes: [Node], edges: [Edge], take values: List<Fraction>) -> Fi
     pieces_are_blocks(values, edges, level, block_of, blocks)
   }
 
-  Fit { worst_change: worst_change(nodes, values), values, blocks, block_of }
+  block_changes = blocks.map(block => block_change(block, nodes))
+  Fit { worst_change: worst_change(nodes, values), values, blocks, block_of, block_changes }
+}
+
+fn block_change(block: Block, nodes: [Node]) -> Fraction {
+  var top = Whole(0)
+  for id in block.nodes { top = top.sub(pull(nodes[id], block.value)) }
+  Fraction.of_wholes(top, block.value.bottom)
 }
 
 // The indexes of the edges whose ends have equal values.

@@ -65,6 +65,21 @@ pub fn Fraction.denominator(self) -> big.Integer {
   @bottom.to_big()
 }
 
+fn Fraction.add(self, other: Fraction) -> Fraction {
+  claim result.top.exact() * (@bottom.exact() * other.bottom.exact())
+    == (@top.exact() * other.bottom.exact() + other.top.exact() * @bottom.exact())
+      * result.bottom.exact()
+
+  (top, bottom) = whole.sum_in_lowest_terms(@top, @bottom, other.top, other.bottom)
+  Fraction { top, bottom }
+}
+
+internal fn sum(terms: [Fraction]) -> Fraction {
+  var total = Fraction(0)
+  for term in terms { total = total.add(term) }
+  total
+}
+
 // Whether this is no greater than the other, for use in claims.
 pub spec fn Fraction.is_at_most(self, other: Fraction) -> Bool {
   @top.exact() * other.bottom.exact() <= other.top.exact() * @bottom.exact()

@@ -12,6 +12,18 @@ test "fractions compare by value" (a: Int, b: Positive, c: Int, d: Positive) {
   expect (Fraction(a, b) == Fraction(c, d)) == (left == right)
 }
 
+test "a sum is exact, and in lowest terms" (
+  a: Int,
+  b: Positive,
+  c: Int,
+  d: Positive,
+  common: Positive,
+) {
+  (first, second) = (Whole(b).mul(Whole(common)), Whole(d).mul(Whole(common)))
+  expect Fraction.of_wholes(Whole(a), first).add(Fraction.of_wholes(Whole(c), second))
+    == Fraction.of_wholes(Whole(a).mul(second).add(Whole(c).mul(first)), first.mul(second))
+}
+
 test "a fraction rounds as it's told to" {
   expect Fraction(-7, 2).to_int(:floor) == -4
   expect Fraction(-7, 2).to_int(:ceiling) == -3

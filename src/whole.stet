@@ -3,7 +3,7 @@
 // A value times two weights can pass 128 bits, but on most data it doesn't. So a Whole is an i128
 // for as long as that's enough, and only then pays for a big.Integer.
 
-part proofs/divisors
+part proofs/divisors, proofs/sums
 
 import big
 
@@ -127,6 +127,32 @@ pub fn without_common_factor(a: Whole, b: Whole) -> (Whole, Whole) {
   (top, bottom)
 }
 
+// Returns a/b + c/d in lowest terms. It only looks for factors that the denominators share, so it
+// takes linear time if either fraction is short, where reducing the plain sum would take quadratic.
+pub fn sum_in_lowest_terms(a: Whole, b: Whole, c: Whole, d: Whole) -> (Whole, Whole) {
+  proved require is_in_lowest_terms(a.exact(), b.exact()), is_in_lowest_terms(c.exact(), d.exact())
+
+  claim result.0.exact() * (b.exact() * d.exact())
+    == (a.exact() * d.exact() + c.exact() * b.exact()) * result.1.exact()
+  claim is_in_lowest_terms(result.0.exact(), result.1.exact())
+
+  common = gcd(b, d)
+  proof gcd_divides(b.exact(), d.exact())
+  (b_only, d_only) = (divide_evenly(b, common), divide_evenly(d, common))
+  sum = a.mul(d_only).add(c.mul(b_only))
+  (top, rest) = without_common_factor(sum, common)
+  proof sum_is_reduced(
+    a.exact(),
+    b_only.exact(),
+    c.exact(),
+    d_only.exact(),
+    common.exact(),
+    top.exact(),
+    rest.exact(),
+  )
+  (top, b_only.mul(d_only.mul(rest)))
+}
+
 // This is Euclid's method. The big package's own gcd isn't proved, and a few steps are usually
 // enough to bring both numbers down to an i128.
 fn gcd(first: Whole, second: Whole) -> Whole {
@@ -134,7 +160,7 @@ fn gcd(first: Whole, second: Whole) -> Whole {
 
   claim result.exact() == exact_gcd(first.exact(), second.exact())
 
-  var a = first, b = second
+  var a = copy first, b = second
   while b.sign() > 0 {
     invariant exact_gcd(a.exact(), b.exact()) == exact_gcd(first.exact(), second.exact())
 

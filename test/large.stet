@@ -66,7 +66,7 @@ fn main() {
       start = Clock.monotonic()
       block_count = isotonic.least_squares(nodes, edges).blocks.size
       halfway = Clock.monotonic()
-      _ = isotonic.least_worst_change(nodes, edges)
+      _ = isotonic.least_worst_change(nodes, edges).total_change()
       times = "{(halfway - start).ms()} ms by squares, {(Clock.monotonic() - halfway).ms()} ms by worst change"
       Console.print("{shape} {values}: {block_count} blocks, {times}")
     }

@@ -81,6 +81,21 @@ pub fn change(node: Node, value: Ratio) -> Ratio {
   Ratio { top: distance.mul_int(node.weight), bottom: value.bottom }
 }
 
+// The new weighted total minus the old.
+pub fn total_change(nodes: [Node], values: [Fraction]) -> Ratio {
+  var total = ratio(0, 1)
+  for index, node in nodes {
+    value = Ratio.of(values[index])
+    gain = value.top.sub(value.bottom.mul_int(node.value)).mul_int(node.weight)
+    total = Ratio {
+      top: total.top.mul(value.bottom).add(gain.mul(total.bottom)),
+      bottom: total.bottom.mul(value.bottom),
+    }
+  }
+
+  total
+}
+
 // The most that any two nodes in the wrong order have to change to meet at their weighted mean.
 pub fn least_worst_change(nodes: [Node], edges: [Edge]) -> Ratio {
   costliest(nodes, conflicts(nodes, edges))

@@ -1,0 +1,23 @@
+import isotonic { Fraction, least_squares, least_worst_change }
+import random
+import ./helpers { chain, shown, unweighted }
+import ./larger { random_edges, random_nodes }
+import ./model { Ratio }
+
+test "the total change is the new weighted total minus the old" {
+  fit = least_worst_change(unweighted([3, 0, 0, 5, 20, 20, 10]), chain(7))
+  expect shown(fit) == "3/2 3/2 3/2 5 15 15 15"
+  expect fit.block_changes == [Fraction(3, 2), Fraction(0), Fraction(-5)]
+  expect fit.total_change() == Fraction(-7, 2)
+  expect least_worst_change([], []).total_change() == Fraction(0)
+}
+
+test "the total change agrees with adding up the nodes one by one" (seed: u64) {
+  var rng = random.new(seed)
+  nodes = random_nodes(edit rng, [3, 1000, 1 << 61][rng.below(3)])
+  edges = random_edges(edit rng)
+  expect least_squares(nodes, edges).total_change() == Fraction(0)
+
+  fit = least_worst_change(nodes, edges)
+  expect Ratio.of(fit.total_change()).compare(model.total_change(nodes, fit.values)) == 0
+}
