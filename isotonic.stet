@@ -11,6 +11,8 @@ import ./src/minimax
 import ./src/rules
 import ./src/squares
 
+pub type Clash = input.Clash
+
 pub type Node = input.Node
 pub type Edge = input.Edge
 pub type Problem = input.Problem

@@ -83,14 +83,8 @@ pub fn is_forced(worst: Fraction, nodes: [Node], edges: [Edge], path: [Int]) -> 
   if worst.top.sign() == 0 { return true }
   if path.is_empty() or not path.all(step => 0 <= step < edges.size) { return false }
 
-  from = edges[path[0]].from
-  var to = from
-  for at, step in path {
-    invariant 0 <= to < nodes.size and rules.is_path(path[..at], edges, from, to)
-
-    if edges[step].from != to { return false }
-    to = edges[step].to
-  }
+  (from, to) = (edges[path[0]].from, edges[path[path.size - 1]].to)
+  if not is_path(path, edges, from, to) { return false }
 
   gap = Whole(nodes[from].value).sub(Whole(nodes[to].value))
   (a, b) = (Whole(nodes[from].weight), Whole(nodes[to].weight))
@@ -98,4 +92,18 @@ pub fn is_forced(worst: Fraction, nodes: [Node], edges: [Edge], path: [Int]) -> 
 
   proof conflict_is_unavoidable(worst, nodes, edges, path, from, to)
   true
+}
+
+pub fn is_path(steps: [Int], edges: [Edge], from: Int, to: Int) -> Bool {
+  claim if result { rules.is_path(steps, edges, from, to) }
+
+  var reached = from
+  for at, step in steps {
+    invariant rules.is_path(steps[..at], edges, from, reached)
+
+    if not (0 <= step < edges.size) or edges[step].from != reached { return false }
+    reached = edges[step].to
+  }
+
+  reached == to
 }

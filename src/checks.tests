@@ -44,3 +44,10 @@ test "a block that's away from its mean, or from its nodes, is caught" {
   )
   expect not takes_its_mean(Block { ..block, nodes: [] }, [Fraction(6), Fraction(6)], crossed)
 }
+
+test "a path has to lead all the way" {
+  expect is_path([0], one_edge, 0, 1) and is_path([], one_edge, 1, 1)
+  expect not is_path([0], one_edge, 1, 0)
+  expect not is_path([], one_edge, 0, 1)
+  expect not is_path([each(-1, 1)], one_edge, 0, 1)
+}

@@ -31,4 +31,7 @@ test "a refusal says what's wrong" {
   expect "{Problem.weight_not_positive(3)}" == "the weight of node 3 isn't positive"
   expect "{Problem.edge_out_of_range(4)}" == "edge 4 names a node that doesn't exist"
   expect "{Problem.too_large}" == "there are more than 1073741824 nodes or edges"
+
+  clash = Clash { floor_node: 1, floor: 9, ceiling_node: 3, ceiling: -5, path: [3] }
+  expect "{Problem.limits_clash(clash)}" == "node 1's floor of 9 is above node 3's ceiling of -5"
 }

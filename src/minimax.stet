@@ -5,11 +5,10 @@
 // at least have to meet, and the least worst change is what the costliest such meeting takes. Many
 // fits are that good, so this picks one that leaves alone what it can.
 
-import graph
 import ./fraction { Fraction }
 import ./input { Edge, Node }
 import ./part { Part }
-import ./reach { Reach }
+import ./reach { Reach, shortest_path }
 import ./whole { Whole }
 
 // A fraction that isn't in lowest terms, since most of these are only compared and then dropped.
@@ -61,7 +60,8 @@ pub fn solve(nodes: [Node], edges: [Edge]) -> Solution {
     conflict = costliest_conflict(members, downward)
     if conflict.cost.compare(worst) > 0 {
       worst = conflict.cost
-      path = path_through(conflict, group)
+      path = shortest_path(members.size, group.edges, conflict.from, conflict.to)
+        .map(index => group.edge_ids[index])
     }
 
     (lows, highs) = (shifted(members, conflict.cost, -1), shifted(members, conflict.cost, 1))
@@ -111,15 +111,6 @@ fn costliest_conflict(nodes: [Node], downward: Reach) -> Conflict {
 
     if not has_grown { return Conflict { from, to, cost } }
   }
-}
-
-fn path_through(conflict: Conflict, group: Part) -> List<Int> {
-  steps = group.edges.map(edge => (edge.from, edge.to))
-  network =
-    graph.Network.from_edges(group.node_ids.size, steps) else panic("the edges have been validated")
-  path = network.shortest_path(conflict.from, conflict.to, List.filled(steps.size, u32(1)))
-    else panic("edges lead through a conflict")
-  path.edges.map(index => group.edge_ids[index])
 }
 
 // The change to each of two nodes when they meet at their weighted mean. It's only positive if the

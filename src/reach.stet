@@ -1,4 +1,5 @@
-// Finds, for every node at once, the best node that it leads to or that leads to it.
+// Finds, for every node at once, the best node that it leads to or that leads to it, and for one
+// node, the way to another.
 
 import graph
 import ./input { Edge }
@@ -38,4 +39,13 @@ pub fn Reach.best(self, is_better: fn(Int, Int) -> Bool) -> List<Int> {
   }
 
   bests
+}
+
+// The indexes of the fewest edges that lead from one node to another, which it has to reach.
+pub fn shortest_path(node_count: Size, edges: [Edge], from: Size, to: Size) -> List<Int> {
+  steps = edges.map(edge => (edge.from, edge.to))
+  network = graph.Network.from_edges(node_count, steps) else panic("the edges have been validated")
+  path = network.shortest_path(from, to, List.filled(steps.size, u32(1)))
+    else panic("edges lead from one node to the other")
+  path.edges.map(index => Int(index))
 }

@@ -4,7 +4,7 @@ part proofs/unchanged
 
 import ./fit { Block, Fit }
 import ./fraction { Fraction }
-import ./input { Edge, Node, are_in_range }
+import ./input { Clash, Edge, Node, are_in_range }
 import ./part { Sides }
 
 pub spec fn satisfies(values: [Fraction], edges: [Edge]) -> Bool {
@@ -21,6 +21,16 @@ pub spec fn Rival.is_allowed(self, node_count: Int, edges: [Edge]) -> Bool {
     and @units.size == node_count
     and are_in_range(edges, node_count)
     and every edge in edges { @units[edge.from] <= @units[edge.to] }
+}
+
+// Whether a node's own limits allow the value top / bottom.
+pub spec fn allows(node: Node, top: Int, bottom: Int) -> Bool {
+  (if node.floor is some(floor) { floor * bottom <= top } else { true })
+    and (if node.ceiling is some(ceiling) { top <= ceiling * bottom } else { true })
+}
+
+pub spec fn Rival.meets_limits(self, nodes: [Node]) -> Bool {
+  @units.size == nodes.size and every index, node in nodes { allows(node, @units[index], @scale) }
 }
 
 pub spec fn is_common_denominator(scale: Int, values: [Fraction]) -> Bool {
@@ -182,6 +192,17 @@ pub spec fn is_path(steps: [Int], edges: [Edge], from: Int, to: Int) -> Bool {
   0 <= last < edges.size
     and edges[last].to == to
     and is_path(steps[..steps.size - 1], edges, from, edges[last].from)
+}
+
+// Whether the two nodes have the limits that a clash names, and its path leads from the higher to
+// the lower.
+pub spec fn is_real(clash: Clash, nodes: [Node], edges: [Edge]) -> Bool {
+  0 <= clash.floor_node < nodes.size
+    and 0 <= clash.ceiling_node < nodes.size
+    and nodes[clash.floor_node].floor == clash.floor
+    and nodes[clash.ceiling_node].ceiling == clash.ceiling
+    and clash.floor > clash.ceiling
+    and is_path(clash.path, edges, clash.floor_node, clash.ceiling_node)
 }
 
 // No node is left out of the blocks, or listed twice.
