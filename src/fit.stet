@@ -38,6 +38,10 @@ pub data Block {
   // The indexes of the edges that bind it, which are all those between its nodes, in ascending
   // order. Every other edge of the graph has room to spare.
   edges: List<Int>,
+  // The indexes of its nodes that end up exactly at their own floor, and at their own ceiling, in
+  // ascending order. They're listed even if they'd be there anyway.
+  at_floor: List<Int> = [],
+  at_ceiling: List<Int> = [],
 }
 
 pub fn describe(nodes: [Node], edges: [Edge], take values: List<Fraction>) -> Fit {
@@ -66,8 +70,16 @@ pub fn describe(nodes: [Node], edges: [Edge], take values: List<Fraction>) -> Fi
     pieces_are_blocks(values, edges, level, block_of, blocks)
   }
 
+  list_nodes_at_limits(edit blocks, nodes)
   block_changes = blocks.map(block => block_change(block, nodes))
   Fit { worst_change: worst_change(nodes, values), values, blocks, block_of, block_changes }
+}
+
+fn list_nodes_at_limits(edit blocks: [Block], nodes: [Node]) {
+  for edit block in blocks {
+    block.at_floor = block.nodes.filter(id => block.value.is_at(nodes[id].floor))
+    block.at_ceiling = block.nodes.filter(id => block.value.is_at(nodes[id].ceiling))
+  }
 }
 
 fn block_change(block: Block, nodes: [Node]) -> Fraction {

@@ -94,6 +94,20 @@ pub fn Fraction.compare(self, other: Fraction) -> Int {
   @top.mul(other.bottom).compare(other.top.mul(@bottom))
 }
 
+// Whether there's a limit, and this is equal to it.
+internal fn Fraction.is_at(self, limit: Int?) -> Bool {
+  claim result == (limit is some(n) and @top.exact() == n * @bottom.exact())
+
+  limit is some(n) and @compare_int(n) == 0
+}
+
+internal fn Fraction.compare_int(self, n: Int) -> Int {
+  claim (result <= 0) == (@top.exact() <= n * @bottom.exact())
+  claim (result >= 0) == (@top.exact() >= n * @bottom.exact())
+
+  @top.compare(Whole(n).mul(@bottom))
+}
+
 // Rounds to a whole number, or returns none if that's too large for an Int, which a fitted value
 // never is. Values that are all rounded in the same way still satisfy every edge.
 pub fn Fraction.to_int(self, rounding: Round) -> Int? {

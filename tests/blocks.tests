@@ -1,4 +1,4 @@
-import isotonic { Block, Edge, Fit, Fraction, least_squares, least_worst_change }
+import isotonic { Block, Edge, Fit, Fraction, Node, least_squares, least_worst_change }
 import ./helpers { arrows, chain, unweighted }
 import ./model { Pairs, Ratio, SmallNode, node_count }
 
@@ -14,6 +14,19 @@ test "a block lists its nodes and the edges that bind them" {
 
 test "equal values share a block only if edges join them" {
   expect least_squares(unweighted([5, 5, 5]), arrows([(2, 0)])).block_of == [0, 1, 0]
+}
+
+test "a block lists the nodes that are at their own limits, even if they'd be there anyway" {
+  nodes = [
+    Node { value: 6, ceiling: 5 },
+    Node { value: 5, floor: 4, ceiling: 6 },
+    Node { value: 5, floor: 5, ceiling: 5 },
+    Node { value: 5 },
+    Node { value: 4, floor: 5 },
+  ]
+
+  fit = each(least_squares(nodes, chain(5)), least_worst_change(nodes, chain(5)))
+  expect fit.blocks.map(block => (block.at_floor, block.at_ceiling)) == [([2, 4], [0, 2])]
 }
 
 // Works the blocks out from the values, by passing the lowest index along every level edge.
