@@ -7,15 +7,15 @@ import ./src/checks
 import ./src/fit
 import ./src/fraction
 import ./src/input
+import ./src/limits
 import ./src/minimax
 import ./src/rules
 import ./src/squares
 
-pub type Clash = input.Clash
-
 pub type Node = input.Node
 pub type Edge = input.Edge
 pub type Problem = input.Problem
+pub type Clash = input.Clash
 pub type Fraction = fraction.Fraction
 pub type Fit = fit.Fit
 pub type Block = fit.Block
@@ -58,9 +58,9 @@ pub fn least_squares(nodes: [Node], edges: [Edge]) -> Fit fails Problem {
   answer
 }
 
-// Returns values that satisfy every edge and have the least worst change, where a node's change is
-// its weight times the distance that it moves. No node can be brought nearer to its own value
-// without moving another one further, and a node that conflicts with no other keeps its value.
+// Returns values that satisfy every edge and limit and have the least worst change, where a node's
+// change is its weight times the distance that it moves. No node can be brought nearer to its own
+// value without moving another one further, and a node that conflicts with nothing keeps its value.
 pub fn least_worst_change(nodes: [Node], edges: [Edge]) -> Fit fails Problem {
   claim succeeds == input.is_valid(nodes, edges)
   claim if fails problem { input.is_first_problem(problem, nodes, edges) }
@@ -81,10 +81,13 @@ pub fn least_worst_change(nodes: [Node], edges: [Edge]) -> Fit fails Problem {
   claim if succeeds and rules.is_in_order(nodes, edges) { rules.is_unchanged(result.values, nodes) }
 
   input.validate(nodes, edges)
-  solution = minimax.solve(nodes, edges)
+  tight = limits.tightened(nodes, edges)
+  solution = minimax.solve(tight, edges)
   answer = fit.describe(nodes, edges, take solution.values)
   if not checks.edges_hold(answer.values, edges) { panic("the fit breaks an edge") }
-  if not checks.is_forced(answer.worst_change, nodes, edges, solution.path) {
+  if not checks.limits_hold(answer.values, nodes) { panic("the fit breaks a limit") }
+  if not checks.is_forced(answer.worst_change, nodes, edges, solution.path)
+      and not checks.is_forced_by_limit(answer.worst_change, tight) {
     panic("the fit's worst change isn't the least")
   }
 

@@ -5,7 +5,7 @@ part proofs/squares, proofs/total, proofs/worst_change
 
 import ./fit { Block }
 import ./fraction { Fraction }
-import ./input { Edge, Node, are_in_range, is_valid, pull }
+import ./input { Edge, Node, are_in_range, is_valid, nearest_allowed, pull }
 import ./rules { Rival }
 import ./whole { Whole }
 
@@ -15,6 +15,18 @@ pub fn edges_hold(values: [Fraction], edges: [Edge]) -> Bool {
   claim result == rules.satisfies(values, edges)
 
   edges.all(edge => values[edge.from].compare(values[edge.to]) <= 0)
+}
+
+pub fn limits_hold(values: [Fraction], nodes: [Node]) -> Bool {
+  claim result == rules.meets_limits(values, nodes)
+
+  if values.size != nodes.size { return false }
+  for index, node in nodes {
+    if node.floor is some(floor) and values[index].compare_int(floor) < 0 { return false }
+    if node.ceiling is some(ceiling) and values[index].compare_int(ceiling) > 0 { return false }
+  }
+
+  true
 }
 
 // Whether the flows hold every node in place. Each node's pull has to be what it sends out less
@@ -92,6 +104,14 @@ pub fn is_forced(worst: Fraction, nodes: [Node], edges: [Edge], path: [Int]) -> 
 
   proof conflict_is_unavoidable(worst, nodes, edges, path, from, to)
   true
+}
+
+// Whether some node has to change by at least `worst`, just to get within its limits.
+pub fn is_forced_by_limit(worst: Fraction, nodes: [Node]) -> Bool {
+  nodes.any(node => {
+    distance = Whole(nearest_allowed(node)).sub(Whole(node.value)).abs()
+    distance.mul(Whole(node.weight)).mul(worst.bottom).compare(worst.top) >= 0
+  })
 }
 
 pub fn is_path(steps: [Int], edges: [Edge], from: Int, to: Int) -> Bool {

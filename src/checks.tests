@@ -51,3 +51,16 @@ test "a path has to lead all the way" {
   expect not is_path([], one_edge, 0, 1)
   expect not is_path([each(-1, 1)], one_edge, 0, 1)
 }
+
+test "a broken limit is caught" {
+  nodes = [Node { value: 0, floor: 1, ceiling: 2 }]
+  expect limits_hold([Fraction(each(3..=6), 3)], nodes)
+  expect not limits_hold([Fraction(each(2, 7), 3)], nodes)
+}
+
+test "a limit only forces the change that it takes to reach it" {
+  outside = each(Node { value: 0, weight: 3, floor: 2 }, Node { value: 4, weight: 3, ceiling: 2 })
+  expect is_forced_by_limit(Fraction(6), [outside])
+  expect not is_forced_by_limit(Fraction(61, 10), [outside])
+  expect not is_forced_by_limit(Fraction(1), [Node { value: 0, floor: -9, ceiling: 9 }])
+}

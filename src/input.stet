@@ -11,6 +11,13 @@ const max_count = 1 << 30
 // the ceiling limit its new value, and are inclusive. Its own value may lie outside them.
 pub data Node { value: Int, weight: Int = 1, floor: Int? = none, ceiling: Int? = none }
 
+// The value that's nearest to a node's own, of those that its limits allow.
+pub fn nearest_allowed(node: Node) -> Int {
+  if node.floor is some(floor) and node.value < floor { return floor }
+  if node.ceiling is some(ceiling) and node.value > ceiling { return ceiling }
+  node.value
+}
+
 // A node's weight times how far it is above a level, times the level's denominator.
 pub fn pull(node: Node, level: Fraction) -> Whole {
   claim result.exact() == node.weight * (node.value * level.bottom.exact() - level.top.exact())

@@ -4,9 +4,12 @@
 // Two nodes conflict if edges lead from one to the other and the first has the greater value. They
 // at least have to meet, and the least worst change is what the costliest such meeting takes. Many
 // fits are that good, so this picks one that leaves alone what it can.
+//
+// Limits are applied to a fit that ignores them. That only moves a node back toward its own value,
+// or as far as any fit would have to move it, so the worst change is still the least.
 
 import ./fraction { Fraction }
-import ./input { Edge, Node }
+import ./input { Edge, Node, nearest_allowed }
 import ./part { Part }
 import ./reach { Reach, shortest_path }
 import ./whole { Whole }
@@ -28,6 +31,11 @@ fn Ratio.at_least(self, limit: Int) -> Ratio {
   if Ratio(limit).exceeds(self) { Ratio(limit) } else { self }
 }
 
+fn Ratio.within(take self, node: Node) -> Ratio {
+  if node.floor is some(floor) and Ratio(floor).exceeds(self) { return Ratio(floor) }
+  if node.ceiling is some(ceiling) { @at_most(ceiling) } else { self }
+}
+
 // Two nodes, and the change that it takes for them to meet.
 data Conflict { from: Int, to: Int, cost: Fraction }
 
@@ -37,20 +45,22 @@ pub data Solution {
   path: List<Int>,
 }
 
+// The nodes' limits have to be tightened.
 pub fn solve(nodes: [Node], edges: [Edge]) -> Solution {
-  // No node ends up above the greatest value that leads to it, or below the least that it leads to.
-  ceilings = Reach.downward(nodes.size, edges)
+  // Unless a limit puts it there, no node ends up above the greatest value that leads to it, or
+  // below the least that it leads to.
+  peaks = Reach.downward(nodes.size, edges)
     .best((a, b) => nodes[a].value > nodes[b].value)
     .map(node => nodes[node].value)
-  floors = Reach.upward(nodes.size, edges)
+  troughs = Reach.upward(nodes.size, edges)
     .best((a, b) => nodes[a].value < nodes[b].value)
     .map(node => nodes[node].value)
 
   // So an edge can only bind if it's on the way between two nodes that conflict. Each group that
   // such edges join is fitted by itself, and a large conflict in one doesn't loosen the others.
-  var values = nodes.map(node => Fraction(node.value))
+  var values = nodes.map(node => Fraction(nearest_allowed(node)))
   var worst = Fraction(0), path = List<Int>()
-  groups = Part.of_all(nodes.size, edges).split(edge => ceilings[edge.from] > floors[edge.to])
+  groups = Part.of_all(nodes.size, edges).split(edge => peaks[edge.from] > troughs[edge.to])
   for group in groups {
     if group.edges.is_empty() { continue }
 
@@ -71,8 +81,8 @@ pub fn solve(nodes: [Node], edges: [Edge]) -> Solution {
     // Each of these three never decreases along an edge, so neither does their median.
     var draft = List<Ratio>()
     for node, id in group.node_ids {
-      middle = Ratio { top: Whole(floors[id]).add(Whole(ceilings[id])), bottom: Whole(2) }
-      draft.push(clamped(middle, lows[lifters[node]], highs[limiters[node]]))
+      middle = Ratio { top: Whole(troughs[id]).add(Whole(peaks[id])), bottom: Whole(2) }
+      draft.push(clamped(middle, lows[lifters[node]], highs[limiters[node]]).within(members[node]))
     }
 
     for node, value in moved_back(members, draft, downward, upward) {
@@ -83,12 +93,13 @@ pub fn solve(nodes: [Node], edges: [Edge]) -> Solution {
   Solution { values, path }
 }
 
-// Brings each node back toward its own value, as far as the edges allow. Those that were raised go
-// first, and then those that were lowered. The draft has to satisfy every edge.
+// Brings each node back toward its own value, as far as the edges and limits allow. Those that were
+// raised go first, and then those that were lowered. The draft has to satisfy every edge and limit.
 fn moved_back(nodes: [Node], draft: [Ratio], downward: Reach, upward: Reach) -> List<Ratio> {
-  lows = List.filled_by(nodes.size, node => draft[node].at_most(nodes[node].value))
+  lows = List.filled_by(nodes.size, node => draft[node].at_most(nearest_allowed(nodes[node])))
   lifters = downward.best((a, b) => lows[a].exceeds(lows[b]))
-  highs = List.filled_by(nodes.size, node => lows[lifters[node]].at_least(nodes[node].value))
+  highs =
+    List.filled_by(nodes.size, node => lows[lifters[node]].at_least(nearest_allowed(nodes[node])))
   upward.best((a, b) => highs[b].exceeds(highs[a])).map(limiter => highs[limiter])
 }
 

@@ -29,6 +29,12 @@ pub spec fn allows(node: Node, top: Int, bottom: Int) -> Bool {
     and (if node.ceiling is some(ceiling) { top <= ceiling * bottom } else { true })
 }
 
+pub spec fn meets_limits(values: [Fraction], nodes: [Node]) -> Bool {
+  values.size == nodes.size and every index, value in values {
+    allows(nodes[index], value.top.exact(), value.bottom.exact())
+  }
+}
+
 pub spec fn Rival.meets_limits(self, nodes: [Node]) -> Bool {
   @units.size == nodes.size and every index, node in nodes { allows(node, @units[index], @scale) }
 }

@@ -75,6 +75,59 @@ pub fn leads_to(edges: [Edge], from: Int, to: Int) -> Bool {
   is_reached[to]
 }
 
+// The fewest edges that lead from one node to another, which it has to reach.
+pub fn distance(edges: [Edge], from: Int, to: Int) -> Int {
+  var distances = List.filled_by(node_count, node => if node == from { 0 } else { node_count })
+  for _ in 0..node_count {
+    for edge in edges {
+      distances[edge.to] = min(distances[edge.to], distances[edge.from] + 1)
+    }
+  }
+
+  distances[to]
+}
+
+// The floor's node and the ceiling's, for the clash that a failure has to name.
+pub fn clash(nodes: [Node], edges: [Edge]) -> (Int, Int)? {
+  for to, node in nodes {
+    if node.ceiling is some(ceiling)
+        and highest_floor(nodes, edges, to) is some(floor)
+        and floor > ceiling {
+      return (
+        try all_nodes.find_where(from => leads_to(edges, from, to) and nodes[from].floor == floor),
+        to,
+      )
+    }
+  }
+
+  none
+}
+
+fn highest_floor(nodes: [Node], edges: [Edge], to: Int) -> Int? {
+  all_nodes
+    .filter(from => nodes[from].floor is not none and leads_to(edges, from, to))
+    .filter_map(from => nodes[from].floor)
+    .max()
+}
+
+fn lowest_ceiling(nodes: [Node], edges: [Edge], from: Int) -> Int? {
+  all_nodes
+    .filter(to => nodes[to].ceiling is not none and leads_to(edges, from, to))
+    .filter_map(to => nodes[to].ceiling)
+    .min()
+}
+
+// The nearest that a node can get to a value, given all the limits that reach it.
+pub fn allowed(nodes: [Node], edges: [Edge], node: Int, value: Ratio) -> Ratio {
+  between(value, highest_floor(nodes, edges, node), lowest_ceiling(nodes, edges, node))
+}
+
+fn between(value: Ratio, floor: Int?, ceiling: Int?) -> Ratio {
+  if floor is some(low) and value.compare(ratio(low, 1)) < 0 { return ratio(low, 1) }
+  if ceiling is some(high) and value.compare(ratio(high, 1)) > 0 { return ratio(high, 1) }
+  value
+}
+
 // A node's weight times its distance from a value.
 pub fn change(node: Node, value: Ratio) -> Ratio {
   distance = value.bottom.mul_int(node.value).sub(value.top).abs()
@@ -96,9 +149,13 @@ pub fn total_change(nodes: [Node], values: [Fraction]) -> Ratio {
   total
 }
 
-// The most that any two nodes in the wrong order have to change to meet at their weighted mean.
+// The most that any two nodes in the wrong order have to change to meet at their weighted mean, or
+// that any one has to change to get within the limits that reach it.
 pub fn least_worst_change(nodes: [Node], edges: [Edge]) -> Ratio {
-  costliest(nodes, conflicts(nodes, edges))
+  forced = all_nodes.map(
+    node => change(nodes[node], allowed(nodes, edges, node, ratio(nodes[node].value, 1)))
+  )
+  extreme(forced + [costliest(nodes, conflicts(nodes, edges))], 1)
 }
 
 // Two nodes in the wrong order, and the set of all the nodes on the paths between them.
@@ -130,13 +187,19 @@ fn costliest(nodes: [Node], among: [Conflict]) -> Ratio {
 
 // The one fit that NOTES.md picks from those with the least worst change.
 pub fn worst_change_values(nodes: [Node], edges: [Edge]) -> List<Ratio> {
-  moved_back(nodes, edges, moved_back(nodes, edges, halfway_values(nodes, edges), -1), 1)
+  halfway = halfway_values(nodes, edges)
+  draft = all_nodes.map(node => allowed(nodes, edges, node, halfway[node]))
+  moved_back(nodes, edges, moved_back(nodes, edges, draft, -1), 1)
 }
 
 // Puts back each node whose own value lies in this direction, downward for -1 and upward for 1, and
-// then lets the edges that this breaks undo as much of it as they need to.
+// then lets the limits and edges that this breaks undo as much of it as they need to.
 fn moved_back(nodes: [Node], edges: [Edge], draft: [Ratio], direction: Int) -> List<Ratio> {
-  var values = all_nodes.map(node => extreme([draft[node], ratio(nodes[node].value, 1)], direction))
+  var values = all_nodes.map(node => {
+    back = extreme([draft[node], ratio(nodes[node].value, 1)], direction)
+    between(back, nodes[node].floor, nodes[node].ceiling)
+  })
+
   while edges.first_where(edge => values[edge.from].compare(values[edge.to]) > 0) is some(broken) {
     (mover, holder) = if direction < 0 {
       (broken.to, broken.from)

@@ -1,5 +1,6 @@
 import isotonic { Edge, Fraction, Node, least_squares, least_worst_change }
-import ./helpers { arrows, chain, shown, unweighted, weighted }
+import random
+import ./helpers { arrows, chain, random_limited_graph, shown, unweighted, weighted }
 import ./model { LargeNode, Pairs, Ratio, SmallNode, node_count }
 
 test "an outlier is met halfway, however many nodes it's up against" {
@@ -67,6 +68,22 @@ test "the largest numbers are exact" {
   expect "{fit.worst_change}" == "170141183460469231704017187605319778305/2"
 }
 
+test "a limit on one conflict doesn't loosen another" {
+  var nodes = unweighted([100, 60, 0, 5, 2])
+  nodes[2].ceiling = 30
+  fit = least_worst_change(nodes, arrows([(0, 1), (0, 2), (3, 4)]))
+  expect shown(fit) == "30 60 30 7/2 7/2"
+  expect fit.blocks[0].nodes == [0, 2] and fit.blocks[0].at_ceiling == [2]
+  expect fit.worst_change == Fraction(70) and fit.total_change() == Fraction(-40)
+}
+
+test "two conflicts that only share a floor are settled separately" {
+  var nodes = weighted([(-100, 1), (10, 1), (0, 9), (1000, 1), (0, 1)])
+  nodes[0].floor = 2
+  expect shown(least_worst_change(nodes, arrows([(0, 1), (1, 2), (0, 3), (3, 4)])))
+    == "2 2 2 500 500"
+}
+
 test "bad input is refused" {
   expect least_worst_change(weighted([(1, 0)]), []) fails :weight_not_positive(0)
   expect least_worst_change(unweighted([1]), chain(2)) fails :edge_out_of_range(0)
@@ -84,14 +101,13 @@ fn expect_as_model(nodes: [Node], edges: [Edge]) {
     expect Ratio.of(value).compare(picked[node]) == 0
     expect model.change(nodes[node], Ratio.of(value)).compare(least) <= 0
 
-    // It only moves toward a node that it conflicts with, and never past all of those.
-    expect all.any(other => {
-      model.leads_to(edges, other, node) and value.compare(Fraction(nodes[other].value)) <= 0
-    })
-
-    expect all.any(other => {
-      model.leads_to(edges, node, other) and value.compare(Fraction(nodes[other].value)) >= 0
-    })
+    // It only moves toward a node or a limit that it conflicts with, and never past all of those.
+    sides = nodes.map(
+      other => Ratio.of(value)
+        .compare(model.allowed(nodes, edges, node, Ratio.of(Fraction(other.value))))
+    )
+    expect all.any(other => model.leads_to(edges, other, node) and sides[other] <= 0)
+    expect all.any(other => model.leads_to(edges, node, other) and sides[other] >= 0)
   }
 }
 
@@ -101,6 +117,14 @@ test "small numbers agree with the formula" (nodes: [SmallNode; node_count], pai
 
 test "large numbers agree with the formula" (nodes: [LargeNode; node_count], pairs: Pairs) {
   expect_as_model(nodes.map(drawn => drawn.node()), model.edges_of(pairs))
+}
+
+test "a fit with limits agrees with the formula" (seed: u64) {
+  var rng = random.new(seed)
+  for _ in 0..10 {
+    (nodes, edges) = random_limited_graph(edit rng, node_count)
+    expect_as_model(nodes, edges)
+  }
 }
 
 // Random graphs seldom have two separate conflicts with a tie between them.
