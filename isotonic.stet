@@ -20,8 +20,8 @@ pub type Fraction = fraction.Fraction
 pub type Fit = fit.Fit
 pub type Block = fit.Block
 
-// Returns the values that satisfy every edge and have the least squared error, which is the sum of
-// each node's weight times the square of the distance that it moves.
+// Returns the values that satisfy every edge and limit and have the least squared error, which is
+// the sum of each node's weight times the square of the distance that it moves.
 pub fn least_squares(nodes: [Node], edges: [Edge]) -> Fit fails Problem {
   claim succeeds == input.is_valid(nodes, edges)
   claim if fails problem { input.is_first_problem(problem, nodes, edges) }
@@ -43,15 +43,17 @@ pub fn least_squares(nodes: [Node], edges: [Edge]) -> Fit fails Problem {
   claim if succeeds and rules.is_in_order(nodes, edges) { rules.is_unchanged(result.values, nodes) }
 
   input.validate(nodes, edges)
-  solution = squares.solve(nodes, edges)
+  tight = limits.tightened(nodes, edges)
+  solution = squares.solve(tight, edges)
   answer = fit.describe(nodes, edges, take solution.values)
   if not checks.edges_hold(answer.values, edges) { panic("the fit breaks an edge") }
-  if not checks.is_balanced(nodes, edges, answer.values, solution.flows) {
+  if not checks.limits_hold(answer.values, nodes) { panic("the fit breaks a limit") }
+  if not checks.is_balanced(tight, edges, answer.values, solution.supports, solution.restraints) {
     panic("the fit isn't the closest")
   }
 
-  if not answer.blocks.all(block => checks.takes_its_mean(block, answer.values, nodes)) {
-    panic("a block isn't at its mean")
+  if not answer.blocks.all(block => checks.is_nearest_its_mean(block, answer.values, nodes)) {
+    panic("a block could be nearer its mean")
   }
 
   proof rules.closest_leaves_order_alone(answer.values, nodes, edges)

@@ -29,14 +29,32 @@ pub fn limits_hold(values: [Fraction], nodes: [Node]) -> Bool {
   true
 }
 
-// Whether the flows hold every node in place. Each node's pull has to be what it sends out less
-// what it takes in, and flow may only run forward, along edges whose ends are level.
-pub fn is_balanced(nodes: [Node], edges: [Edge], values: [Fraction], flows: [Whole]) -> Bool {
+// Whether the first flows keep every node from falling, and the second keep every node from rising.
+pub fn is_balanced(
+  nodes: [Node],
+  edges: [Edge],
+  values: [Fraction],
+  supports: [Whole],
+  restraints: [Whole],
+) -> Bool {
   proved require is_valid(nodes, edges)
 
-  claim if result {
-    rules.is_closest(values, nodes, edges) and rules.keeps_total(values, nodes)
-  }
+  claim if result { rules.is_closest(values, nodes, edges) }
+
+  is_held(nodes, edges, values, supports, -1) and is_held(nodes, edges, values, restraints, 1)
+}
+
+// Whether the flows keep every node from moving down, for a direction of -1, or up, for 1. What a
+// node sends out less what it takes in has to make up for any pull that way, unless a limit stops
+// it. Flow may only run forward, along edges whose ends are level.
+fn is_held(
+  nodes: [Node],
+  edges: [Edge],
+  values: [Fraction],
+  flows: [Whole],
+  direction: Int,
+) -> Bool {
+  proved require is_valid(nodes, edges)
 
   if values.size != nodes.size or flows.size != edges.size { return false }
 
@@ -59,16 +77,15 @@ pub fn is_balanced(nodes: [Node], edges: [Edge], values: [Fraction], flows: [Who
   for index, node in nodes {
     invariant every done in 0..index { exact_pull(nodes[done], values[done]) == sent[done].exact() }
 
-    if pull(node, values[index]).compare(sent[index]) != 0 { return false }
+    if values[index].is_at(if direction < 0 { node.floor } else { node.ceiling }) { continue }
+    if pull(node, values[index]).compare(sent[index]) == direction { return false }
   }
 
-  proof balanced_is_closest(nodes, edges, values, flows)
-  proof balanced_keeps_total(nodes, edges, values, flows)
   true
 }
 
-pub fn takes_its_mean(block: Block, values: [Fraction], nodes: [Node]) -> Bool {
-  claim result == rules.takes_its_mean(block, values, nodes)
+pub fn is_nearest_its_mean(block: Block, values: [Fraction], nodes: [Node]) -> Bool {
+  claim result == rules.is_nearest_its_mean(block, values, nodes)
 
   if values.size != nodes.size or block.nodes.is_empty() { return false }
   if not block.nodes.all(id => 0 <= id < nodes.size and values[id] == block.value) { return false }
@@ -82,7 +99,10 @@ pub fn takes_its_mean(block: Block, values: [Fraction], nodes: [Node]) -> Bool {
     total = total.add(Whole(nodes[member].weight).mul(Whole(nodes[member].value)))
   }
 
-  block.value.top.mul(weight).compare(block.value.bottom.mul(total)) == 0
+  side = block.value.top.mul(weight).compare(block.value.bottom.mul(total))
+  side == 0
+    or (side > 0 and block.nodes.any(id => block.value.is_at(nodes[id].floor)))
+    or (side < 0 and block.nodes.any(id => block.value.is_at(nodes[id].ceiling)))
 }
 
 // Whether `path`, which lists edges by index, leads between two nodes that can't meet with changes

@@ -17,15 +17,19 @@ test "a worst change is only accepted with a conflict that forces it" {
   expect not is_forced(Fraction(6), crossed, one_edge, [0, 0])
 }
 
+fn is_balanced_by(nodes: [Node], edges: [Edge], values: [Fraction], flows: [Whole]) -> Bool {
+  is_balanced(nodes, edges, values, flows, flows)
+}
+
 test "values are only accepted as closest with flows that hold them in place" {
-  expect is_balanced(crossed, one_edge, [Fraction(6), Fraction(6)], [Whole(6)])
-  expect not is_balanced(crossed, one_edge, [Fraction(6), Fraction(6)], [Whole(5)])
-  expect not is_balanced(crossed, one_edge, [Fraction(6), Fraction(6)], [])
-  expect not is_balanced(crossed, one_edge, [Fraction(5), Fraction(5)], [Whole(each(5, 9))])
+  expect is_balanced_by(crossed, one_edge, [Fraction(6), Fraction(6)], [Whole(6)])
+  expect not is_balanced_by(crossed, one_edge, [Fraction(6), Fraction(6)], [Whole(5)])
+  expect not is_balanced_by(crossed, one_edge, [Fraction(6), Fraction(6)], [])
+  expect not is_balanced_by(crossed, one_edge, [Fraction(5), Fraction(5)], [Whole(each(5, 9))])
 
   // These add up, but one runs along an edge with room to spare, and the other runs backward.
-  expect not is_balanced(crossed, one_edge, [Fraction(5), Fraction(9)], [Whole(9)])
-  expect not is_balanced(
+  expect not is_balanced_by(crossed, one_edge, [Fraction(5), Fraction(9)], [Whole(9)])
+  expect not is_balanced_by(
     crossed,
     [Edge { from: 1, to: 0 }],
     [Fraction(6), Fraction(6)],
@@ -35,14 +39,14 @@ test "values are only accepted as closest with flows that hold them in place" {
 
 test "a block that's away from its mean, or from its nodes, is caught" {
   block = Block { value: Fraction(6), nodes: [0, 1], edges: [0] }
-  expect takes_its_mean(block, [Fraction(6), Fraction(6)], crossed)
-  expect not takes_its_mean(block, [Fraction(6), Fraction(7)], crossed)
-  expect not takes_its_mean(
+  expect is_nearest_its_mean(block, [Fraction(6), Fraction(6)], crossed)
+  expect not is_nearest_its_mean(block, [Fraction(6), Fraction(7)], crossed)
+  expect not is_nearest_its_mean(
     Block { ..block, value: Fraction(4) },
     [Fraction(4), Fraction(4)],
     crossed,
   )
-  expect not takes_its_mean(Block { ..block, nodes: [] }, [Fraction(6), Fraction(6)], crossed)
+  expect not is_nearest_its_mean(Block { ..block, nodes: [] }, [Fraction(6), Fraction(6)], crossed)
 }
 
 test "a path has to lead all the way" {
@@ -63,4 +67,18 @@ test "a limit only forces the change that it takes to reach it" {
   expect is_forced_by_limit(Fraction(6), [outside])
   expect not is_forced_by_limit(Fraction(61, 10), [outside])
   expect not is_forced_by_limit(Fraction(1), [Node { value: 0, floor: -9, ceiling: 9 }])
+}
+
+test "a limit only holds a node that's at it, and only from one side" {
+  sevens = [Fraction(7), Fraction(7)]
+  block = Block { value: Fraction(7), nodes: [0, 1], edges: [0] }
+  held = [Node { ..crossed[0], floor: 7 }, crossed[1]]
+  expect is_balanced(held, one_edge, sevens, [Whole(7)], [Whole(3)])
+  expect not is_balanced(held, one_edge, sevens, [Whole(6)], [Whole(3)])
+  expect not is_balanced(held, one_edge, sevens, [Whole(7)], [Whole(2)])
+  expect is_nearest_its_mean(block, sevens, held)
+
+  loose = [each(Node { ..crossed[0], floor: 6 }, Node { ..crossed[0], ceiling: 7 }), crossed[1]]
+  expect not is_balanced(loose, one_edge, sevens, [Whole(each(0..=9))], [Whole(3)])
+  expect not is_nearest_its_mean(block, sevens, loose)
 }

@@ -127,6 +127,28 @@ pub spec fn takes_its_mean(block: Block, values: [Fraction], nodes: [Node]) -> B
       == block.value.bottom.exact() * block.nodes.sum(id => nodes[id].weight * nodes[id].value)
 }
 
+pub spec fn is_at(value: Fraction, limit: Int?) -> Bool {
+  limit is some(n) and value.top.exact() == n * value.bottom.exact()
+}
+
+// Whether a block's nodes all have its value, and that's either above their weighted mean and at
+// one of their floors, or below it and at one of their ceilings.
+pub spec fn is_kept_from_its_mean(block: Block, values: [Fraction], nodes: [Node]) -> Bool {
+  if values.size != nodes.size
+      or not (every id in block.nodes { 0 <= id < nodes.size and values[id] == block.value }) {
+    return false
+  }
+
+  excess = block.value.top.exact() * block.nodes.sum(id => nodes[id].weight)
+    - block.value.bottom.exact() * block.nodes.sum(id => nodes[id].weight * nodes[id].value)
+  (excess > 0 and (any id in block.nodes { is_at(block.value, nodes[id].floor) }))
+    or (excess < 0 and any id in block.nodes { is_at(block.value, nodes[id].ceiling) })
+}
+
+pub spec fn is_nearest_its_mean(block: Block, values: [Fraction], nodes: [Node]) -> Bool {
+  takes_its_mean(block, values, nodes) or is_kept_from_its_mean(block, values, nodes)
+}
+
 // The weighted total of the values units[node] / scale, times scale.
 pub spec fn total(nodes: [Node], units: [Int]) -> Int {
   require units.size == nodes.size

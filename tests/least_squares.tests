@@ -1,5 +1,6 @@
-import isotonic { Edge, Node, least_squares }
-import ./helpers { arrows, chain, shown, unweighted, weighted }
+import isotonic { Block, Edge, Fraction, Node, least_squares }
+import random
+import ./helpers { arrows, chain, random_limited_graph, shown, unweighted, weighted }
 import ./model { LargeNode, Pairs, Ratio, SmallNode, node_count }
 
 test "only the nodes that conflict are pooled" {
@@ -36,6 +37,18 @@ test "the largest numbers are exact" {
   expect "{fit.values[3]}" == "255211775190703847532967351315842727939/27670116110564327422"
 }
 
+test "a ceiling frees the nodes that clipping would leave pooled too high" {
+  var nodes = unweighted([12, 6, 0])
+  nodes[0].ceiling = 2
+  fit = least_squares(nodes, chain(3))
+  expect shown(fit) == "2 3 3"
+  expect fit.worst_change == Fraction(10) and fit.total_change() == Fraction(-10)
+  expect fit.blocks == [
+    Block { value: Fraction(2), nodes: [0], edges: [], at_ceiling: [0] },
+    Block { value: Fraction(3), nodes: [1, 2], edges: [1] },
+  ]
+}
+
 test "bad input is refused" {
   expect least_squares(weighted([(1, 0)]), []) fails :weight_not_positive(0)
   expect least_squares(unweighted([1]), chain(2)) fails :edge_out_of_range(0)
@@ -58,4 +71,14 @@ test "small numbers agree with the formula" (nodes: [SmallNode; node_count], pai
 
 test "large numbers agree with the formula" (nodes: [LargeNode; node_count], pairs: Pairs) {
   expect_as_model(nodes.map(drawn => drawn.node()), model.edges_of(pairs))
+}
+
+test "a fit with limits is the best of all the ways to pool the nodes" (seed: u64) {
+  var rng = random.new(seed)
+  for _ in 0..5 {
+    (nodes, edges) = random_limited_graph(edit rng, node_count)
+    fit = least_squares(nodes, edges)
+    best = model.limited_squares_values(nodes, edges) else panic("the limits can be met")
+    for node, value in best { expect Ratio.of(fit.values[node]).compare(value) == 0 }
+  }
 }

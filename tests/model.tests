@@ -27,6 +27,13 @@ pub fn Ratio.compare(self, other: Ratio) -> Int {
   @top.mul(other.bottom).compare(other.top.mul(@bottom))
 }
 
+fn Ratio.add(self, other: Ratio) -> Ratio {
+  Ratio {
+    top: @top.mul(other.bottom).add(other.top.mul(@bottom)),
+    bottom: @bottom.mul(other.bottom),
+  }
+}
+
 // A set of nodes has a bit for each.
 fn has_node(set: Int, node: Int) -> Bool { ((set >> node) & 1) == 1 }
 
@@ -61,6 +68,61 @@ pub fn least_squares_values(nodes: [Node], edges: [Edge]) -> List<Ratio> {
 
     extreme(leasts, 1)
   })
+}
+
+// With limits, this tries every way of pooling the nodes. Each pool takes the nearest value to its
+// mean that its limits allow, and the closest fit that breaks no edge or limit wins.
+pub fn limited_squares_values(nodes: [Node], edges: [Edge]) -> List<Ratio>? {
+  levels = List.filled_by(1 << node_count, set => pool_level(nodes, set))
+  var best: (Ratio, List<Ratio>)? = none
+  for pools in poolings {
+    values = pools.filter_map(set => levels[set])
+    if values.size < node_count
+        or edges.any(edge => values[edge.from].compare(values[edge.to]) > 0) {
+      continue
+    }
+
+    error = squared_error(nodes, values)
+    if best is some((least, _)) and least.compare(error) <= 0 { continue }
+    best = (error, values)
+  }
+
+  (try best).1
+}
+
+// Every way of pooling the nodes, as the set that each node is in.
+const poolings = all_poolings()
+
+fn all_poolings() -> List<List<Int>> {
+  var found: List<List<Int>> = [[]]
+  for node in 0..node_count {
+    found = found.flat_map(pools => Set.of(pools + [0]).keys().map(joined => {
+      (pools + [joined]).map(set => if set == joined { set | (1 << node) } else { set })
+    }))
+  }
+
+  found
+}
+
+expect poolings.size == 203
+
+fn pool_level(nodes: [Node], set: Int) -> Ratio? {
+  members = all_nodes.filter(node => has_node(set, node))
+  floor = members.filter_map(node => nodes[node].floor).max()
+  ceiling = members.filter_map(node => nodes[node].ceiling).min()
+  if floor is some(low) and ceiling is some(high) and low > high { return none }
+  between(mean(nodes, node => has_node(set, node)), floor, ceiling)
+}
+
+fn squared_error(nodes: [Node], values: [Ratio]) -> Ratio {
+  var total = ratio(0, 1)
+  for index, value in values {
+    gap = value.top.sub(value.bottom.mul_int(nodes[index].value))
+    total =
+      total.add(Ratio { top: gap.pow(2).mul_int(nodes[index].weight), bottom: value.bottom.pow(2) })
+  }
+
+  total
 }
 
 // Whether edges lead from one node to another, or they're the same node.
@@ -140,10 +202,7 @@ pub fn total_change(nodes: [Node], values: [Fraction]) -> Ratio {
   for index, node in nodes {
     value = Ratio.of(values[index])
     gain = value.top.sub(value.bottom.mul_int(node.value)).mul_int(node.weight)
-    total = Ratio {
-      top: total.top.mul(value.bottom).add(gain.mul(total.bottom)),
-      bottom: total.bottom.mul(value.bottom),
-    }
+    total = total.add(Ratio { ..value, top: gain })
   }
 
   total
