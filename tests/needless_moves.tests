@@ -1,15 +1,21 @@
 // Numbers are adjusted as little as possible, so none can be brought nearer to where it was without
-// breaking an edge or moving another one further.
+// breaking an edge or a limit, or moving another one further.
 
 import isotonic { Edge, Fraction, Node, least_squares, least_worst_change }
 import random
+import ./helpers { random_limited_graph }
 import ./larger { random_edges, random_nodes }
 import ./model { Pairs, SmallNode, node_count }
 
-// The nodes that could all take a small step back together, without breaking an edge.
+// The nodes that could all take a small step back together, without breaking an edge or a limit.
 fn free_to_move_back(nodes: [Node], edges: [Edge], values: [Fraction]) -> List<Int> {
   // Each node's step is 1 for up, -1 for down, or 0 once it's known that it has to stay.
   var steps = List.filled_by(nodes.size, at => Fraction(nodes[at].value).compare(values[at]))
+  for at, node in nodes {
+    in_the_way = if steps[at] < 0 { node.floor } else { node.ceiling }
+    if in_the_way is some(limit) and values[at] == Fraction(limit) { steps[at] = 0 }
+  }
+
   level = edges.filter(edge => values[edge.from] == values[edge.to])
   while level.first_where(edge => steps[edge.from] > steps[edge.to]) is some(broken) {
     steps[broken.from] = min(steps[broken.from], 0)
@@ -32,4 +38,12 @@ test "no node of a larger graph moves further than it has to" (seed: u64) {
   var rng = random.new(seed)
   nodes = random_nodes(edit rng, [3, 1000, 1 << 61][rng.below(3)])
   expect_no_needless_move(nodes, random_edges(edit rng))
+}
+
+test "no node moves further than its limits make it" (seed: u64) {
+  var rng = random.new(seed)
+  for size in [node_count, 60] {
+    (nodes, edges) = random_limited_graph(edit rng, size)
+    expect_no_needless_move(nodes, edges)
+  }
 }
