@@ -43,7 +43,8 @@ pub fn least_squares(nodes: [Node], edges: [Edge]) -> Fit fails Problem {
   claim if succeeds and rules.is_in_order(nodes, edges) { rules.is_unchanged(result.values, nodes) }
 
   input.validate(nodes, edges)
-  tight = limits.tightened(nodes, edges)
+  tightened = limits.tightened(nodes, edges)
+  tight = if tightened is some(changed) { changed[..] } else { nodes }
   solution = squares.solve(tight, edges)
   answer = fit.describe(nodes, edges, take solution.values)
   if not checks.edges_hold(answer.values, edges) { panic("the fit breaks an edge") }
@@ -83,7 +84,8 @@ pub fn least_worst_change(nodes: [Node], edges: [Edge]) -> Fit fails Problem {
   claim if succeeds and rules.is_in_order(nodes, edges) { rules.is_unchanged(result.values, nodes) }
 
   input.validate(nodes, edges)
-  tight = limits.tightened(nodes, edges)
+  tightened = limits.tightened(nodes, edges)
+  tight = if tightened is some(changed) { changed[..] } else { nodes }
   solution = minimax.solve(tight, edges)
   answer = fit.describe(nodes, edges, take solution.values)
   if not checks.edges_hold(answer.values, edges) { panic("the fit breaks an edge") }

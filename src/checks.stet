@@ -30,29 +30,34 @@ pub fn limits_hold(values: [Fraction], nodes: [Node]) -> Bool {
 }
 
 // Whether the first flows keep every node from falling, and the second keep every node from rising.
+// If there are no second flows, the first have to do both.
 pub fn is_balanced(
   nodes: [Node],
   edges: [Edge],
   values: [Fraction],
   supports: [Whole],
-  restraints: [Whole],
+  restraints: List<Whole>?,
 ) -> Bool {
   proved require is_valid(nodes, edges)
 
   claim if result { rules.is_closest(values, nodes, edges) }
 
-  is_held(nodes, edges, values, supports, -1) and is_held(nodes, edges, values, restraints, 1)
+  if restraints is some(flows) {
+    is_held(nodes, edges, values, supports, [-1]) and is_held(nodes, edges, values, flows, [1])
+  } else {
+    is_held(nodes, edges, values, supports, [-1, 1])
+  }
 }
 
-// Whether the flows keep every node from moving down, for a direction of -1, or up, for 1. What a
-// node sends out less what it takes in has to make up for any pull that way, unless a limit stops
-// it. Flow may only run forward, along edges whose ends are level.
+// Whether the flows keep every node from moving in these directions, where -1 is down and 1 is up.
+// What a node sends out less what it takes in has to make up for any pull that way, unless a limit
+// stops it. Flow may only run forward, along edges whose ends are level.
 fn is_held(
   nodes: [Node],
   edges: [Edge],
   values: [Fraction],
   flows: [Whole],
-  direction: Int,
+  directions: [Int],
 ) -> Bool {
   proved require is_valid(nodes, edges)
 
@@ -77,8 +82,9 @@ fn is_held(
   for index, node in nodes {
     invariant every done in 0..index { exact_pull(nodes[done], values[done]) == sent[done].exact() }
 
-    if values[index].is_at(if direction < 0 { node.floor } else { node.ceiling }) { continue }
-    if pull(node, values[index]).compare(sent[index]) == direction { return false }
+    direction = pull(node, values[index]).compare(sent[index])
+    limit = if direction < 0 { node.floor } else { node.ceiling }
+    if directions.has(direction) and not values[index].is_at(limit) { return false }
   }
 
   true

@@ -18,7 +18,9 @@ test "a worst change is only accepted with a conflict that forces it" {
 }
 
 fn is_balanced_by(nodes: [Node], edges: [Edge], values: [Fraction], flows: [Whole]) -> Bool {
-  is_balanced(nodes, edges, values, flows, flows)
+  is_accepted = is_balanced(nodes, edges, values, flows, none)
+  expect is_balanced(nodes, edges, values, flows, copy flows) == is_accepted
+  is_accepted
 }
 
 test "values are only accepted as closest with flows that hold them in place" {

@@ -25,7 +25,7 @@ pub data Fit {
 // put together, so it's only added up for a caller who asks.
 pub fn Fit.total_change(self) -> Fraction {
   // Adding in batches makes fewer passes over a long total. Their size was chosen by timing.
-  changes = @block_changes.filter(change => change.top.sign() != 0)
+  changes = @block_changes.filter(change => change != no_change)
   fraction.sum(changes.chunks(64).map(batch => fraction.sum(batch)))
 }
 
@@ -82,10 +82,12 @@ fn list_nodes_at_limits(edit blocks: [Block], nodes: [Node]) {
   }
 }
 
+const no_change = Fraction(0)
+
 fn block_change(block: Block, nodes: [Node]) -> Fraction {
   var top = Whole(0)
   for id in block.nodes { top = top.sub(pull(nodes[id], block.value)) }
-  Fraction.of_wholes(top, block.value.bottom)
+  if top.sign() == 0 { no_change } else { Fraction.of_wholes(top, block.value.bottom) }
 }
 
 // The indexes of the edges whose ends have equal values.

@@ -20,11 +20,12 @@ fn Side.ends(self, edge: Edge) -> (Int, Int) {
   if self is :floor { (edge.from, edge.to) } else { (edge.to, edge.from) }
 }
 
-// Returns the same nodes, each with the tightest floor and ceiling that reach it.
-pub fn tightened(nodes: [Node], edges: [Edge]) -> List<Node> fails Problem {
-  var tight = copy nodes
-  if nodes.all(node => node.floor is none and node.ceiling is none) { return tight }
+// Returns the same nodes, each with the tightest floor and ceiling that reach it. If there are no
+// limits, it returns none, which saves a copy.
+pub fn tightened(nodes: [Node], edges: [Edge]) -> List<Node>? fails Problem {
+  if nodes.all(node => node.floor is none and node.ceiling is none) { return none }
 
+  var tight = copy nodes
   (lifters, limiters) = (sources(:floor, nodes, edges), sources(:ceiling, nodes, edges))
   for index, node in nodes {
     if limiters[index] is some(limiter) { tight[index].ceiling = nodes[limiter].ceiling }

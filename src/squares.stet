@@ -16,9 +16,10 @@ import ./whole { Whole }
 pub data Solution {
   values: List<Fraction>,
   // How hard each edge pushes its ends apart, times the denominator of their value. The first flows
-  // keep the nodes from falling, and the second keep them from rising. They only differ at a limit.
+  // keep the nodes from falling, and the second keep them from rising. They only differ at a limit,
+  // so until a part is split at one, the first do both jobs.
   supports: List<Whole>,
-  restraints: List<Whole>,
+  restraints: List<Whole>? = none,
 }
 
 // The levels that a part's new values are known to lie strictly between. Its limits can only matter
@@ -37,7 +38,6 @@ pub fn solve(nodes: [Node], edges: [Edge]) -> Solution {
   var solution = Solution {
     values: nearest.map(value => Fraction(value)),
     supports: List.filled(edges.size, Whole(0)),
-    restraints: List.filled(edges.size, Whole(0)),
   }
 
   // This list stands in for the recursion, whose depth would depend on the input.
@@ -51,10 +51,14 @@ pub fn solve(nodes: [Node], edges: [Edge]) -> Solution {
     mean = weighted_mean(members)
     if middle_obstacle(members, mean, span) is some(level) {
       sides = solution.settle_at(level, part, members)
-      below = part.split(edge => sides[edge.to] < 0)
-      above = part.split(edge => sides[edge.from] > 0)
-      add_tasks(edit pending, below, Span { ..span, below: level })
-      add_tasks(edit pending, above, Span { ..span, above: level })
+      for piece in take part.split(edge => sides[edge.from] == sides[edge.to]) {
+        if piece.edges.is_empty() { continue }
+
+        side = sides[ids.partition_point(id => id < piece.node_ids[0])]
+        rest = if side < 0 { Span { ..span, below: level } } else { Span { ..span, above: level } }
+        if side != 0 { pending.push(Task { part: piece, span: rest }) }
+      }
+
       continue
     }
 
@@ -69,7 +73,7 @@ pub fn solve(nodes: [Node], edges: [Edge]) -> Solution {
       for id in ids { solution.values[id] = mean }
       for index, id in part.edge_ids {
         solution.supports[id] = cut.flows[index]
-        solution.restraints[id] = cut.flows[index]
+        if edit solution.restraints is some(flows) { flows[id] = cut.flows[index] }
       }
     }
   }
@@ -133,13 +137,15 @@ fn Solution.settle_at(edit self, level: Int, part: Part, members: [Node]) -> Lis
     if sides[at] == 0 { @values[id] = value }
   }
 
+  var restraints = @restraints.take() else copy @supports
   for at, edge in part.edges {
     if sides[edge.from] == 0 and sides[edge.to] == 0 {
       @supports[part.edge_ids[at]] = at_least.flows[at]
-      @restraints[part.edge_ids[at]] = at_most.flows[at]
+      restraints[part.edge_ids[at]] = at_most.flows[at]
     }
   }
 
+  @restraints = restraints
   sides
 }
 

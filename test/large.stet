@@ -1,5 +1,5 @@
-// Fits large graphs of many shapes in both modes, and prints how long each took. A wrong answer
-// would fail the package's own checks, and a quadratic step would take hours.
+// Fits large graphs of many shapes in both modes, with and without limits, and prints how long each
+// took. A wrong answer would fail the package's own checks, and a quadratic step would take hours.
 //
 // To time another size, build this and give it the number of nodes.
 
@@ -10,6 +10,7 @@ const default_node_count = 50_000
 
 type Shape = chain | cycle | band | fence | comb | tree | funnel | hub | tangle | grid
 type Values = noisy | rising | falling | huge
+type Limits = unlimited | costs | ramp | corridor | contracts
 
 fn edges_of(shape: Shape, node_count: Int, edit rng: random.Rng) -> List<Edge> {
   var edges = List<Edge>()
@@ -51,6 +52,45 @@ fn nodes_of(values: Values, node_count: Int, edit rng: random.Rng) -> List<Node>
   })
 }
 
+// These limits can always be met, since they're only floors, or lie around levels that satisfy
+// every edge.
+fn limited(nodes: [Node], edges: [Edge], limits: Limits, edit rng: random.Rng) -> List<Node> {
+  top = nodes.map(node => node.value).max() else panic("there's a node")
+  step = (top - top / 3).ceil_div(nodes.size)
+  var levels = List.filled_by(nodes.size, index => index * step)
+  for _ in 0..2 {
+    for edge in edges { levels[edge.to] = max(levels[edge.to], levels[edge.from]) }
+  }
+
+  List.filled_by(nodes.size, index => {
+    (node, level) = (nodes[index], levels[index])
+    match limits {
+      :unlimited => node
+      :costs => Node { ..node, floor: node.value - rng.between(0, top / 4) }
+      :ramp => Node { ..node, floor: level }
+      :corridor => Node {
+        ..node,
+        floor: level - rng.between(0, top / 4),
+        ceiling: level + rng.between(0, top / 4),
+      }
+      :contracts => if rng.below(100) == 0 {
+        Node { ..node, floor: level, ceiling: level }
+      } else {
+        node
+      }
+    }
+  })
+}
+
+fn timed_fits(nodes: [Node], edges: [Edge]) -> Text {
+  start = Clock.monotonic()
+  block_count = isotonic.least_squares(nodes, edges).blocks.size
+  halfway = Clock.monotonic()
+  _ = isotonic.least_worst_change(nodes, edges).total_change()
+  (first, second) = (halfway - start, Clock.monotonic() - halfway)
+  "{block_count} blocks, {first.ms()} ms by squares, {second.ms()} ms by worst change"
+}
+
 fn main() {
   node_count = match Env.args() {
     [count] => count.to_int() else panic("the argument is a number of nodes")
@@ -63,12 +103,10 @@ fn main() {
       edges = edges_of(shape, node_count, edit rng)
       nodes = nodes_of(values, node_count, edit rng)
 
-      start = Clock.monotonic()
-      block_count = isotonic.least_squares(nodes, edges).blocks.size
-      halfway = Clock.monotonic()
-      _ = isotonic.least_worst_change(nodes, edges).total_change()
-      times = "{(halfway - start).ms()} ms by squares, {(Clock.monotonic() - halfway).ms()} ms by worst change"
-      Console.print("{shape} {values}: {block_count} blocks, {times}")
+      for limits in Limits.all {
+        report = timed_fits(limited(nodes, edges, limits, edit rng), edges)
+        Console.print("{shape} {values} {limits}: {report}")
+      }
     }
   }
 }

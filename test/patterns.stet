@@ -11,6 +11,7 @@ const time_limit = 5s
 
 type Shape = chain | two_way | fence | ladder | broom | fan
 type Pattern = alternating | widening | falling | valley
+type Limits = unlimited | ramp | near_values | corridor | fixed_middle
 
 fn edges_of(shape: Shape) -> List<Edge> {
   var pairs = List<(Int, Int)>()
@@ -44,6 +45,25 @@ fn nodes_of(pattern: Pattern, is_weighted: Bool) -> List<Node> {
   })
 }
 
+// No floor here is above any ceiling.
+fn limited(nodes: [Node], limits: Limits) -> List<Node> {
+  sorted = nodes.map(node => node.value).sorted()
+  List.filled_by(node_count, at => {
+    (node, median) = (nodes[at], sorted[node_count / 2])
+    match limits {
+      :unlimited => node
+      :ramp => Node { ..node, floor: sorted[at] }
+      :near_values => Node { ..node, floor: node.value - node_count / 8 }
+      :corridor => Node { ..node, floor: sorted[at / 2], ceiling: sorted[(node_count + at) / 2] }
+      :fixed_middle => if at == node_count / 2 {
+        Node { ..node, floor: median, ceiling: median }
+      } else {
+        node
+      }
+    }
+  })
+}
+
 fn is_quick(nodes: [Node], edges: [Edge]) -> Bool {
   limits = tasks.Limits { cpu: :total(time_limit) }
   _ = tasks.isolated(
@@ -59,7 +79,13 @@ fn is_quick(nodes: [Node], edges: [Edge]) -> Bool {
 
 // A problem is no harder upside down, but a search may find it so.
 fn is_quick_both_ways(nodes: [Node], edges: [Edge]) -> Bool {
-  negated = nodes.map(node => Node { ..node, value: -node.value })
+  negated = nodes.map(node => Node {
+    ..node,
+    value: -node.value,
+    floor: node.ceiling.map(n => -n),
+    ceiling: node.floor.map(n => -n),
+  })
+
   reversed = edges.map(edge => Edge { from: edge.to, to: edge.from })
   is_quick(nodes, edges) and is_quick(negated, reversed)
 }
@@ -69,9 +95,12 @@ fn main() -> u8 {
   for shape in Shape.all {
     for pattern in Pattern.all {
       for is_weighted in [false, true] {
-        if not is_quick_both_ways(nodes_of(pattern, is_weighted), edges_of(shape)) {
-          Console.print("failed: {shape} {pattern}, weighted: {is_weighted}")
-          exit_code = 1
+        (nodes, edges) = (nodes_of(pattern, is_weighted), edges_of(shape))
+        for limits in Limits.all {
+          if not is_quick_both_ways(limited(nodes, limits), edges) {
+            Console.print("failed: {shape} {pattern} {limits}, weighted: {is_weighted}")
+            exit_code = 1
+          }
         }
       }
     }
