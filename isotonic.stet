@@ -23,23 +23,31 @@ pub type Block = fit.Block
 // Returns the values that satisfy every edge and limit and have the least squared error, which is
 // the sum of each node's weight times the square of the distance that it moves.
 pub fn least_squares(nodes: [Node], edges: [Edge]) -> Fit fails Problem {
-  claim succeeds == input.is_valid(nodes, edges)
+  claim succeeds == (input.is_valid(nodes, edges) and rules.can_be_met(nodes, edges))
+  claim if rules.has_no_limits(nodes) { succeeds == input.is_valid(nodes, edges) }
   claim if fails problem { input.is_first_problem(problem, nodes, edges) }
   claim if succeeds {
     result.values.size == nodes.size and rules.satisfies(result.values, edges)
   }
 
+  claim if succeeds { rules.meets_limits(result.values, nodes) }
   claim if succeeds { rules.has_right_blocks(result, edges) }
+  claim if succeeds { rules.lists_nodes_at_limits(result.blocks, nodes) }
+  claim if succeeds { rules.has_right_block_changes(result, nodes) }
   claim if succeeds {
     rules.is_worst_change(result.worst_change, nodes, result.values)
   }
 
   claim if succeeds { rules.is_closest(result.values, nodes, edges) }
   claim if succeeds {
-    every block in result.blocks { rules.takes_its_mean(block, result.values, nodes) }
+    every block in result.blocks { rules.is_nearest_its_mean(block, result.values, nodes) }
   }
 
-  claim if succeeds { rules.keeps_total(result.values, nodes) }
+  claim if succeeds and rules.has_no_limits(nodes) { rules.all_take_their_means(result, nodes) }
+  claim if succeeds and rules.all_take_their_means(result, nodes) {
+    rules.keeps_total(result.values, nodes)
+  }
+
   claim if succeeds and rules.is_in_order(nodes, edges) { rules.is_unchanged(result.values, nodes) }
 
   input.validate(nodes, edges)
@@ -57,6 +65,9 @@ pub fn least_squares(nodes: [Node], edges: [Edge]) -> Fit fails Problem {
     panic("a block could be nearer its mean")
   }
 
+  proof rules.a_fit_meets_them(answer.values, nodes, edges)
+  proof rules.tightening_keeps_closest(answer.values, tight, nodes, edges)
+  proof rules.means_keep_total(answer, nodes, edges)
   proof rules.closest_leaves_order_alone(answer.values, nodes, edges)
   answer
 }
@@ -65,13 +76,17 @@ pub fn least_squares(nodes: [Node], edges: [Edge]) -> Fit fails Problem {
 // change is its weight times the distance that it moves. No node can be brought nearer to its own
 // value without moving another one further, and a node that conflicts with nothing keeps its value.
 pub fn least_worst_change(nodes: [Node], edges: [Edge]) -> Fit fails Problem {
-  claim succeeds == input.is_valid(nodes, edges)
+  claim succeeds == (input.is_valid(nodes, edges) and rules.can_be_met(nodes, edges))
+  claim if rules.has_no_limits(nodes) { succeeds == input.is_valid(nodes, edges) }
   claim if fails problem { input.is_first_problem(problem, nodes, edges) }
   claim if succeeds {
     result.values.size == nodes.size and rules.satisfies(result.values, edges)
   }
 
+  claim if succeeds { rules.meets_limits(result.values, nodes) }
   claim if succeeds { rules.has_right_blocks(result, edges) }
+  claim if succeeds { rules.lists_nodes_at_limits(result.blocks, nodes) }
+  claim if succeeds { rules.has_right_block_changes(result, nodes) }
   claim if succeeds {
     rules.is_worst_change(result.worst_change, nodes, result.values)
   }
@@ -95,6 +110,8 @@ pub fn least_worst_change(nodes: [Node], edges: [Edge]) -> Fit fails Problem {
     panic("the fit's worst change isn't the least")
   }
 
+  proof rules.a_fit_meets_them(answer.values, nodes, edges)
+  proof rules.tightening_keeps_unavoidable(answer.worst_change, tight, nodes, edges)
   proof rules.least_change_leaves_order_alone(answer.worst_change, answer.values, nodes, edges)
   answer
 }

@@ -1,7 +1,7 @@
 // Checks of an answer, which run on every call. The searches that find an answer aren't proved, but
 // these are, so a bug in a search is a panic and never a wrong value.
 
-part proofs/squares, proofs/total, proofs/worst_change
+part proofs/squares, proofs/worst_change
 
 import ./fit { Block }
 import ./fraction { Fraction }
@@ -42,6 +42,13 @@ pub fn is_balanced(
 
   claim if result { rules.is_closest(values, nodes, edges) }
 
+  proof balanced_is_closest(
+    nodes,
+    edges,
+    values,
+    supports,
+    if restraints is some(flows) { flows[..] } else { supports },
+  )
   if restraints is some(flows) {
     is_held(nodes, edges, values, supports, [-1]) and is_held(nodes, edges, values, flows, [1])
   } else {
@@ -60,6 +67,9 @@ fn is_held(
   directions: [Int],
 ) -> Bool {
   proved require is_valid(nodes, edges)
+
+  claim if result and directions.has(-1) { holds_back(nodes, edges, values, flows, -1) }
+  claim if result and directions.has(1) { holds_back(nodes, edges, values, flows, 1) }
 
   if values.size != nodes.size or flows.size != edges.size { return false }
 
@@ -80,7 +90,18 @@ fn is_held(
   }
 
   for index, node in nodes {
-    invariant every done in 0..index { exact_pull(nodes[done], values[done]) == sent[done].exact() }
+    invariant every done in 0..index {
+      (if directions.has(-1) {
+        stays(nodes[done], values[done], sent[done].exact(), -1)
+      } else {
+        true
+      })
+        and (if directions.has(1) {
+          stays(nodes[done], values[done], sent[done].exact(), 1)
+        } else {
+          true
+        })
+    }
 
     direction = pull(node, values[index]).compare(sent[index])
     limit = if direction < 0 { node.floor } else { node.ceiling }
@@ -123,21 +144,39 @@ pub fn is_forced(worst: Fraction, nodes: [Node], edges: [Edge], path: [Int]) -> 
 
   (from, to) = (edges[path[0]].from, edges[path[path.size - 1]].to)
   if not is_path(path, edges, from, to) { return false }
-
-  gap = Whole(nodes[from].value).sub(Whole(nodes[to].value))
-  (a, b) = (Whole(nodes[from].weight), Whole(nodes[to].weight))
-  if gap.mul(a).mul(b).mul(worst.bottom).compare(worst.top.mul(a.add(b))) < 0 { return false }
+  if not is_as_costly(worst, nodes[from], nodes[to]) { return false }
 
   proof conflict_is_unavoidable(worst, nodes, edges, path, from, to)
   true
 }
 
+fn is_as_costly(worst: Fraction, first: Node, second: Node) -> Bool {
+  claim result == costs_at_least(worst, first, second)
+
+  gap = Whole(first.value).sub(Whole(second.value))
+  (a, b) = (Whole(first.weight), Whole(second.weight))
+  gap.mul(a).mul(b).mul(worst.bottom).compare(worst.top.mul(a.add(b))) >= 0
+}
+
 // Whether some node has to change by at least `worst`, just to get within its limits.
 pub fn is_forced_by_limit(worst: Fraction, nodes: [Node]) -> Bool {
-  nodes.any(node => {
+  proved require every node in nodes { node.weight > 0 }
+
+  claim if result {
+    every rival: Rival {
+      if rival.scale > 0 and rival.meets_limits(nodes) { not rival.changes_less_than(worst, nodes) }
+    }
+  }
+
+  for at, node in nodes {
     distance = Whole(nearest_allowed(node)).sub(Whole(node.value)).abs()
-    distance.mul(Whole(node.weight)).mul(worst.bottom).compare(worst.top) >= 0
-  })
+    if distance.mul(Whole(node.weight)).mul(worst.bottom).compare(worst.top) >= 0 {
+      proof limit_is_unavoidable(worst, nodes, at, distance.exact())
+      return true
+    }
+  }
+
+  false
 }
 
 pub fn is_path(steps: [Int], edges: [Edge], from: Int, to: Int) -> Bool {

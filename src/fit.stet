@@ -51,6 +51,11 @@ pub fn describe(nodes: [Node], edges: [Edge], take values: List<Fraction>) -> Fi
     rules.is_worst_change(result.worst_change, nodes, result.values)
   }
 
+  claim if result.values.size == nodes.size {
+    rules.lists_nodes_at_limits(result.blocks, nodes)
+      and rules.has_right_block_changes(result, nodes)
+  }
+
   level = level_edges(values, edges)
   block_of = number_pieces(values.size, edges, level)
   var blocks = blocks_without_edges(values, block_of)
@@ -66,16 +71,28 @@ pub fn describe(nodes: [Node], edges: [Edge], take values: List<Fraction>) -> Fi
     blocks[block_of[edges[index].from]].edges.push(index)
   }
 
+  list_nodes_at_limits(edit blocks, nodes)
   proof if are_in_range(edges, values.size) {
     pieces_are_blocks(values, edges, level, block_of, blocks)
   }
 
-  list_nodes_at_limits(edit blocks, nodes)
   block_changes = blocks.map(block => block_change(block, nodes))
   Fit { worst_change: worst_change(nodes, values), values, blocks, block_of, block_changes }
 }
 
 fn list_nodes_at_limits(edit blocks: [Block], nodes: [Node]) {
+  claim every at, block in blocks {
+    block.value == (old blocks)[at].value
+      and block.nodes == (old blocks)[at].nodes
+      and block.edges == (old blocks)[at].edges
+  }
+
+  claim if (every block in old blocks {
+    every id in block.nodes { 0 <= id < nodes.size }
+  }) {
+    rules.lists_nodes_at_limits(blocks, nodes)
+  }
+
   for edit block in blocks {
     block.at_floor = block.nodes.filter(id => block.value.is_at(nodes[id].floor))
     block.at_ceiling = block.nodes.filter(id => block.value.is_at(nodes[id].ceiling))
@@ -85,8 +102,16 @@ fn list_nodes_at_limits(edit blocks: [Block], nodes: [Node]) {
 const no_change = Fraction(0)
 
 fn block_change(block: Block, nodes: [Node]) -> Fraction {
+  claim rules.is_block_change(result, block, nodes)
+
   var top = Whole(0)
-  for id in block.nodes { top = top.sub(pull(nodes[id], block.value)) }
+  for at, id in block.nodes {
+    invariant every done in block.nodes[..at] { 0 <= done < nodes.size }
+    invariant top.exact() == rules.gain(block.value, block.nodes[..at], nodes)
+
+    top = top.sub(pull(nodes[id], block.value))
+  }
+
   if top.sign() == 0 { no_change } else { Fraction.of_wholes(top, block.value.bottom) }
 }
 

@@ -8,6 +8,7 @@ import graph
 import ./checks
 import ./input { Clash, Edge, Node, Problem }
 import ./reach { shortest_path }
+import ./rules
 
 type Side = floor | ceiling
 
@@ -23,45 +24,79 @@ fn Side.ends(self, edge: Edge) -> (Int, Int) {
 // Returns the same nodes, each with the tightest floor and ceiling that reach it. If there are no
 // limits, it returns none, which saves a copy.
 pub fn tightened(nodes: [Node], edges: [Edge]) -> List<Node>? fails Problem {
+  proved require input.is_valid(nodes, edges)
+
+  claim if succeeds and result is some(tight) { rules.is_tightening(tight, nodes, edges) }
+  claim if fails problem {
+    problem is :limits_clash(clash) and rules.is_real(clash, nodes, edges)
+  }
+
+  claim if fails { not rules.can_be_met(nodes, edges) }
+
   if nodes.all(node => node.floor is none and node.ceiling is none) { return none }
 
-  var tight = copy nodes
   (lifters, limiters) = (sources(:floor, nodes, edges), sources(:ceiling, nodes, edges))
   for index, node in nodes {
-    if limiters[index] is some(limiter) { tight[index].ceiling = nodes[limiter].ceiling }
-    if lifters[index] is some(lifter) and nodes[lifter].floor is some(floor) {
-      tight[index].floor = floor
-      if node.ceiling is some(ceiling) and floor > ceiling {
-        path = shortest_path(nodes.size, edges, lifter, index)
-        if not checks.is_path(path, edges, lifter, index) { panic("the clash isn't real") }
-        fail Problem.limits_clash(Clash {
-          floor_node: lifter,
-          floor,
-          ceiling_node: index,
-          ceiling,
-          path,
-        })
-      }
+    if node.ceiling is some(ceiling)
+        and lifters[index] is some(lifter)
+        and nodes[lifter].floor is some(floor)
+        and floor > ceiling {
+      path = shortest_path(nodes.size, edges, lifter, index)
+      if not checks.is_path(path, edges, lifter, index) { panic("the clash isn't real") }
+
+      clash = Clash { floor_node: lifter, floor, ceiling_node: index, ceiling, path }
+      proof rules.a_clash_rules_out_every_fit(clash, nodes, edges)
+      fail Problem.limits_clash(clash)
     }
   }
 
-  tight
+  List.filled_by(nodes.size, at => Node {
+    ..nodes[at],
+    floor: if lifters[at] is some(lifter) { nodes[lifter].floor } else { none },
+    ceiling: if limiters[at] is some(limiter) { nodes[limiter].ceiling } else { none },
+  })
+}
+
+// Whether the edges keep each node at or above its source, or for ceilings, at or below it.
+spec fn are_bound_by(found: [Int?], side: Side, edges: [Edge]) -> Bool {
+  every rival: rules.Rival {
+    if rival.is_allowed(found.size, edges) {
+      every node, entry in found {
+        if entry is some(source) {
+          0 <= source < found.size
+            and if side is :floor {
+              rival.units[source] <= rival.units[node]
+            } else {
+              rival.units[node] <= rival.units[source]
+            }
+        }
+      }
+    }
+  }
 }
 
 // For each node, the one whose limit is the tightest that reaches it, or the first if several tie.
 fn sources(side: Side, nodes: [Node], edges: [Edge]) -> List<Int?> {
+  claim result.size == nodes.size and are_bound_by(result, side, edges)
+
   network = graph.Network.from_edges(nodes.size, edges.map(edge => side.ends(edge)))
     else panic("the edges have been validated")
 
   // The first limit to get to a node is its tightest, so each node is only visited once.
   var found = List<Int?>.filled(nodes.size, none), pending = List<Int>()
   for start in tightest_first(side, nodes) {
+    invariant are_bound_by(found, side, edges)
+
     if found[start] is not none { continue }
 
     found[start] = start
     pending.push(start)
     while pending.pop() is some(node) {
+      invariant are_bound_by(found, side, edges)
+
       for index in network.out_edges(node) {
+        invariant are_bound_by(found, side, edges)
+
         (near, far) = side.ends(edges[index])
         if found[far] is none {
           found[far] = found[near]

@@ -1,6 +1,6 @@
 // What a right answer is, in the terms that the claims use. None of this is ever run.
 
-part proofs/unchanged
+part proofs/limits, proofs/total, proofs/unchanged
 
 import ./fit { Block, Fit }
 import ./fraction { Fraction }
@@ -39,6 +39,29 @@ pub spec fn Rival.meets_limits(self, nodes: [Node]) -> Bool {
   @units.size == nodes.size and every index, node in nodes { allows(node, @units[index], @scale) }
 }
 
+pub spec fn Rival.is_feasible(self, nodes: [Node], edges: [Edge]) -> Bool {
+  @is_allowed(nodes.size, edges) and @meets_limits(nodes)
+}
+
+pub spec fn can_be_met(nodes: [Node], edges: [Edge]) -> Bool {
+  any rival: Rival { rival.is_feasible(nodes, edges) }
+}
+
+pub spec fn has_no_limits(nodes: [Node]) -> Bool {
+  every node in nodes { node.floor is none and node.ceiling is none }
+}
+
+// Whether `tight` has the same values and weights, and its limits rule out nothing more.
+pub spec fn is_tightening(tight: [Node], nodes: [Node], edges: [Edge]) -> Bool {
+  tight.size == nodes.size
+    and (every at, node in nodes {
+      tight[at].value == node.value and tight[at].weight == node.weight
+    })
+    and every rival: Rival {
+      if rival.is_feasible(nodes, edges) { rival.meets_limits(tight) }
+    }
+}
+
 pub spec fn is_common_denominator(scale: Int, values: [Fraction]) -> Bool {
   scale > 0 and every value in values { scale % value.bottom.exact() == 0 }
 }
@@ -59,11 +82,11 @@ pub spec fn squared_change(node: Node, top: Int, bottom: Int) -> Int {
   node.weight * (top - node.value * bottom) * (top - node.value * bottom)
 }
 
-// Whether no values that satisfy the edges have a smaller squared error. Asking for a common
-// denominator leaves no rival out, since any rival can be rewritten over one.
+// Whether no values that satisfy the edges and limits have a smaller squared error. Asking for a
+// common denominator leaves no rival out, since any rival can be rewritten over one.
 pub spec fn is_closest(values: [Fraction], nodes: [Node], edges: [Edge]) -> Bool {
   values.size == nodes.size and every rival: Rival {
-    if rival.is_allowed(nodes.size, edges) and is_common_denominator(rival.scale, values) {
+    if rival.is_feasible(nodes, edges) and is_common_denominator(rival.scale, values) {
       squared_error(nodes, numerators(values, rival.scale), rival.scale)
         <= squared_error(nodes, rival.units, rival.scale)
     }
@@ -127,6 +150,37 @@ pub spec fn takes_its_mean(block: Block, values: [Fraction], nodes: [Node]) -> B
       == block.value.bottom.exact() * block.nodes.sum(id => nodes[id].weight * nodes[id].value)
 }
 
+pub spec fn all_take_their_means(fit: Fit, nodes: [Node]) -> Bool {
+  every block in fit.blocks { takes_its_mean(block, fit.values, nodes) }
+}
+
+// How much the weighted total of these nodes rises if they all take a value, times its denominator.
+pub spec fn gain(value: Fraction, ids: [Int], nodes: [Node]) -> Int {
+  require every id in ids { 0 <= id < nodes.size }
+
+  value.top.exact() * ids.sum(id => nodes[id].weight)
+    - value.bottom.exact() * ids.sum(id => nodes[id].weight * nodes[id].value)
+}
+
+pub spec fn is_block_change(amount: Fraction, block: Block, nodes: [Node]) -> Bool {
+  (every id in block.nodes { 0 <= id < nodes.size })
+    and amount.top.exact() * block.value.bottom.exact()
+      == gain(block.value, block.nodes, nodes) * amount.bottom.exact()
+}
+
+pub spec fn has_right_block_changes(fit: Fit, nodes: [Node]) -> Bool {
+  fit.block_changes.size == fit.blocks.size
+    and every at, block in fit.blocks { is_block_change(fit.block_changes[at], block, nodes) }
+}
+
+pub spec fn lists_nodes_at_limits(blocks: [Block], nodes: [Node]) -> Bool {
+  every block in blocks {
+    (every id in block.nodes { 0 <= id < nodes.size })
+      and block.at_floor == block.nodes.filter(id => is_at(block.value, nodes[id].floor))
+      and block.at_ceiling == block.nodes.filter(id => is_at(block.value, nodes[id].ceiling))
+  }
+}
+
 pub spec fn is_at(value: Fraction, limit: Int?) -> Bool {
   limit is some(n) and value.top.exact() == n * value.bottom.exact()
 }
@@ -139,8 +193,7 @@ pub spec fn is_kept_from_its_mean(block: Block, values: [Fraction], nodes: [Node
     return false
   }
 
-  excess = block.value.top.exact() * block.nodes.sum(id => nodes[id].weight)
-    - block.value.bottom.exact() * block.nodes.sum(id => nodes[id].weight * nodes[id].value)
+  excess = gain(block.value, block.nodes, nodes)
   (excess > 0 and (any id in block.nodes { is_at(block.value, nodes[id].floor) }))
     or (excess < 0 and any id in block.nodes { is_at(block.value, nodes[id].ceiling) })
 }
@@ -195,16 +248,17 @@ pub spec fn Rival.changes_less_than(self, limit: Fraction, nodes: [Node]) -> Boo
   }
 }
 
-// Whether all values that satisfy the edges have a worst change of at least this much.
+// Whether all values that satisfy the edges and limits have a worst change of at least this much.
 pub spec fn is_unavoidable(worst: Fraction, nodes: [Node], edges: [Edge]) -> Bool {
   every rival: Rival {
-    if rival.is_allowed(nodes.size, edges) { not rival.changes_less_than(worst, nodes) }
+    if rival.is_feasible(nodes, edges) { not rival.changes_less_than(worst, nodes) }
   }
 }
 
-// Whether the caller's own values satisfy every edge.
+// Whether the caller's own values satisfy every edge and limit.
 pub spec fn is_in_order(nodes: [Node], edges: [Edge]) -> Bool {
   are_in_range(edges, nodes.size)
+    and (every node in nodes { allows(node, node.value, 1) })
     and every edge in edges { nodes[edge.from].value <= nodes[edge.to].value }
 }
 

@@ -7,7 +7,7 @@
 // If limits are in the way of the mean, the part is split at one of those instead. Two cuts find
 // the nodes that belong below it and above it, and the rest stay right at it.
 
-import ./cut { Cut, minimum_cut }
+import ./cut { minimum_cut }
 import ./fraction { Fraction }
 import ./input { Edge, Node, nearest_allowed, pull }
 import ./part { Part }

@@ -4,6 +4,9 @@
 // each edge's flow times its drop in height. Let the height be how far a rival moves the node. Flow
 // only runs along level edges, where a rival can't make a drop, so the sum is at most 0. And a
 // rival's error is at least the fit's error less twice that sum.
+//
+// The moves up and the moves down are summed separately, each with its own flows. A node that's at
+// a limit needs no flow to hold it on that side, since no rival moves it that way.
 
 part of checks
 
@@ -26,7 +29,31 @@ spec fn is_allowed_flow(flow: Whole, from: Fraction, to: Fraction) -> Bool {
   flow.exact() == 0 or (flow.exact() > 0 and from == to)
 }
 
-spec fn holds_in_place(nodes: [Node], edges: [Edge], values: [Fraction], flows: [Whole]) -> Bool {
+spec fn stays(node: Node, value: Fraction, sent: Int, direction: Int) -> Bool {
+  if direction < 0 {
+    exact_pull(node, value) >= sent or rules.is_at(value, node.floor)
+  } else {
+    exact_pull(node, value) <= sent or rules.is_at(value, node.ceiling)
+  }
+}
+
+spec fn holds_in_place(
+  nodes: [Node],
+  edges: [Edge],
+  values: [Fraction],
+  supports: [Whole],
+  restraints: [Whole],
+) -> Bool {
+  holds_back(nodes, edges, values, supports, -1) and holds_back(nodes, edges, values, restraints, 1)
+}
+
+spec fn holds_back(
+  nodes: [Node],
+  edges: [Edge],
+  values: [Fraction],
+  flows: [Whole],
+  direction: Int,
+) -> Bool {
   is_valid(nodes, edges)
     and values.size == nodes.size
     and flows.size == edges.size
@@ -34,7 +61,7 @@ spec fn holds_in_place(nodes: [Node], edges: [Edge], values: [Fraction], flows: 
       is_allowed_flow(flows[at], values[edge.from], values[edge.to])
     })
     and every index, node in nodes {
-      exact_pull(node, values[index]) == outflow(edges, flows, index, edges.size)
+      stays(node, values[index], outflow(edges, flows, index, edges.size), direction)
     }
 }
 
@@ -99,16 +126,40 @@ proof fn error_of_one_node(node: Node, value: Fraction, unit: Int, scale: Int) {
   prove node.weight * (moved * moved) >= 0
 }
 
+spec fn falls(heights: [Int]) -> [Int] { heights.map(each => min(each, 0)) }
+
+spec fn rises(heights: [Int]) -> [Int] { heights.map(each => max(each, 0)) }
+
+proof fn flows_outdo_pull(
+  node: Node,
+  value: Fraction,
+  unit: Int,
+  scale: Int,
+  support: Int,
+  restraint: Int,
+) {
+  require scale > 0, scale % value.bottom.exact() == 0, rules.allows(node, unit, scale)
+  require stays(node, value, support, -1), stays(node, value, restraint, 1)
+
+  spec moved = height(value, unit, scale)
+
+  claim moved * exact_pull(node, value) <= min(moved, 0) * support + max(moved, 0) * restraint
+
+  prove if rules.is_at(value, node.floor) { moved >= 0 }
+  prove if rules.is_at(value, node.ceiling) { moved <= 0 }
+}
+
 proof fn error_of_first_nodes(
   nodes: [Node],
   edges: [Edge],
   values: [Fraction],
-  flows: [Whole],
+  supports: [Whole],
+  restraints: [Whole],
   rival: Rival,
   heights: [Int],
   count: Int,
 ) {
-  require holds_in_place(nodes, edges, values, flows), rival.units.size == nodes.size
+  require holds_in_place(nodes, edges, values, supports, restraints), rival.meets_limits(nodes)
   require rules.is_common_denominator(rival.scale, values), 0 <= count <= nodes.size
   require heights.size == nodes.size
   require every at, value in values { heights[at] == height(value, rival.units[at], rival.scale) }
@@ -119,12 +170,22 @@ proof fn error_of_first_nodes(
     rival.scale,
   )
     <= rules.squared_error(nodes[..count], rival.units[..count], rival.scale)
-      + 2 * work(edges, flows, heights, count, edges.size)
+      + 2 * work(edges, supports, falls(heights), count, edges.size)
+      + 2 * work(edges, restraints, rises(heights), count, edges.size)
 
   if count > 0 {
-    error_of_first_nodes(nodes, edges, values, flows, rival, heights, count - 1)
+    error_of_first_nodes(nodes, edges, values, supports, restraints, rival, heights, count - 1)
     error_of_one_node(nodes[count - 1], values[count - 1], rival.units[count - 1], rival.scale)
+    flows_outdo_pull(
+      nodes[count - 1],
+      values[count - 1],
+      rival.units[count - 1],
+      rival.scale,
+      outflow(edges, supports, count - 1, edges.size),
+      outflow(edges, restraints, count - 1, edges.size),
+    )
     error_grows(nodes, rival.units, rival.scale, count)
+    error_grows(nodes, rules.numerators(values, rival.scale), rival.scale, count)
   }
 }
 
@@ -140,10 +201,12 @@ proof fn rival_is_no_closer(
   nodes: [Node],
   edges: [Edge],
   values: [Fraction],
-  flows: [Whole],
+  supports: [Whole],
+  restraints: [Whole],
   rival: Rival,
 ) {
-  require holds_in_place(nodes, edges, values, flows), rival.is_allowed(nodes.size, edges)
+  require holds_in_place(nodes, edges, values, supports, restraints),
+    rival.is_feasible(nodes, edges)
   require rules.is_common_denominator(rival.scale, values)
 
   claim rules.squared_error(nodes, rules.numerators(values, rival.scale), rival.scale)
@@ -151,21 +214,30 @@ proof fn rival_is_no_closer(
 
   heights = range_list(0, nodes.size).map(at => height(values[at], rival.units[at], rival.scale))
 
-  no_drop_does_no_work(edges, flows, heights, edges.size)
-  error_of_first_nodes(nodes, edges, values, flows, rival, heights, nodes.size)
+  no_drop_does_no_work(edges, supports, falls(heights), edges.size)
+  no_drop_does_no_work(edges, restraints, rises(heights), edges.size)
+  error_of_first_nodes(nodes, edges, values, supports, restraints, rival, heights, nodes.size)
 }
 
-proof fn balanced_is_closest(nodes: [Node], edges: [Edge], values: [Fraction], flows: [Whole]) {
-  require holds_in_place(nodes, edges, values, flows)
+proof fn balanced_is_closest(
+  nodes: [Node],
+  edges: [Edge],
+  values: [Fraction],
+  supports: [Whole],
+  restraints: [Whole],
+) {
+  claim if holds_in_place(nodes, edges, values, supports, restraints) {
+    rules.is_closest(values, nodes, edges)
+  }
 
-  claim rules.is_closest(values, nodes, edges)
+  if not holds_in_place(nodes, edges, values, supports, restraints) { return }
 
   prove every rival: Rival {
-    if rival.is_allowed(nodes.size, edges) and rules.is_common_denominator(rival.scale, values) {
+    if rival.is_feasible(nodes, edges) and rules.is_common_denominator(rival.scale, values) {
       rules.squared_error(nodes, rules.numerators(values, rival.scale), rival.scale)
         <= rules.squared_error(nodes, rival.units, rival.scale)
     }
   } by {
-    rival_is_no_closer(nodes, edges, values, flows, rival)
+    rival_is_no_closer(nodes, edges, values, supports, restraints, rival)
   }
 }

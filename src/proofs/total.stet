@@ -1,89 +1,96 @@
-// Why values that flows hold in place keep the weighted total: what one node sends, another takes.
+// Why blocks that all take their means keep the weighted total: it can be added up block by block.
 
-part of checks
+part of rules
 
-// The heights that bring each node's flows to the common denominator. They're level wherever there
-// is flow, so they do no work whether `sign` is 1 or -1.
-spec fn level_heights(values: [Fraction], scale: Int, sign: Int) -> [Int] {
-  values.map(value => sign * (scale / value.bottom.exact()))
+// How much each node adds to the weighted total, times scale.
+spec fn gains(nodes: [Node], values: [Fraction], scale: Int) -> [Int] {
+  require values.size == nodes.size
+
+  range_list(0, nodes.size)
+    .map(at => nodes[at].weight * (numerators(values, scale)[at] - nodes[at].value * scale))
 }
 
-// How much the weighted total of the first nodes has fallen, times scale.
-spec fn loss(nodes: [Node], values: [Fraction], scale: Int, count: Int) -> Int {
-  require 0 <= count <= nodes.size, values.size == nodes.size
+proof fn gains_add_up(nodes: [Node], units: [Int], terms: [Int], scale: Int, count: Int) {
+  require units.size == nodes.size, terms.size == nodes.size, 0 <= count <= nodes.size
+  require every at, node in nodes { terms[at] == node.weight * (units[at] - node.value * scale) }
 
-  nodes[..count].sum(node => node.weight * node.value) * scale
-    - rules.total(nodes[..count], rules.numerators(values, scale)[..count])
+  claim range_list(0, count).sum(at => terms[at])
+    == range_list(0, count).sum(at => nodes[at].weight * units[at])
+      - nodes[..count].sum(node => node.weight * node.value) * scale
+
+  if count > 0 { gains_add_up(nodes, units, terms, scale, count - 1) }
 }
 
-proof fn total_grows(nodes: [Node], units: [Int], count: Int) {
-  require 0 < count <= nodes.size, units.size == nodes.size
-
-  claim rules.total(nodes[..count], units[..count])
-    == rules.total(nodes[..count - 1], units[..count - 1])
-      + nodes[count - 1].weight * units[count - 1]
-}
-
-proof fn loss_grows(nodes: [Node], values: [Fraction], scale: Int, count: Int) {
-  require 0 < count <= nodes.size, values.size == nodes.size
-  require rules.is_common_denominator(scale, values)
-
-  claim loss(nodes, values, scale, count)
-    == loss(nodes, values, scale, count - 1)
-      + scale / values[count - 1].bottom.exact() * exact_pull(nodes[count - 1], values[count - 1])
-
-  total_grows(nodes, rules.numerators(values, scale), count)
-}
-
-proof fn loss_is_work(
+proof fn gains_of_one_level(
   nodes: [Node],
-  edges: [Edge],
   values: [Fraction],
-  flows: [Whole],
   scale: Int,
-  sign: Int,
-  count: Int,
+  level: Fraction,
+  ids: [Int],
 ) {
-  require holds_in_place(nodes, edges, values, flows), rules.is_common_denominator(scale, values)
-  require 0 <= count <= nodes.size
+  require values.size == nodes.size, scale % level.bottom.exact() == 0
+  require every id in ids { 0 <= id < nodes.size and values[id] == level }
 
-  claim sign * loss(nodes, values, scale, count)
-    == work(edges, flows, level_heights(values, scale, sign), count, edges.size)
+  claim ids.sum(id => gains(nodes, values, scale)[id])
+    == scale / level.bottom.exact() * gain(level, ids, nodes)
 
-  if count > 0 {
-    loss_is_work(nodes, edges, values, flows, scale, sign, count - 1)
-    loss_grows(nodes, values, scale, count)
+  if ids.last() is some(last) {
+    (rest, node, factor) = (ids[..ids.size - 1], nodes[last], scale / level.bottom.exact())
+    gains_of_one_level(nodes, values, scale, level, rest)
+    own = node.weight * (level.top.exact() - node.value * level.bottom.exact())
+    prove gain(level, ids, nodes) == gain(level, rest, nodes) + own
+    prove gains(nodes, values, scale)[last] == factor * own
   }
 }
 
-proof fn loses_nothing(
-  nodes: [Node],
-  edges: [Edge],
-  values: [Fraction],
-  flows: [Whole],
-  scale: Int,
-  sign: Int,
-) {
-  require holds_in_place(nodes, edges, values, flows), rules.is_common_denominator(scale, values)
+// The sum of the terms of the first `count` nodes, for those that are in a block before `number`.
+spec fn sum_before(number: Int, block_of: [Int], terms: [Int], count: Int) -> Int {
+  require count <= terms.size, terms.size == block_of.size
 
-  claim sign * loss(nodes, values, scale, nodes.size) <= 0
-
-  loss_is_work(nodes, edges, values, flows, scale, sign, nodes.size)
-  no_drop_does_no_work(edges, flows, level_heights(values, scale, sign), edges.size)
+  range_list(0, count).sum(id => if block_of[id] < number { terms[id] } else { 0 })
 }
 
-proof fn balanced_keeps_total(nodes: [Node], edges: [Edge], values: [Fraction], flows: [Whole]) {
-  require holds_in_place(nodes, edges, values, flows)
+proof fn one_more_block(number: Int, block_of: [Int], terms: [Int], count: Int) {
+  require 0 <= count <= terms.size, terms.size == block_of.size
 
-  claim rules.keeps_total(values, nodes)
+  claim sum_before(number + 1, block_of, terms, count)
+    == sum_before(number, block_of, terms, count)
+      + range_list(0, count).filter(id => block_of[id] == number).sum(id => terms[id])
 
-  prove every common: rules.Denominator {
-    if rules.is_common_denominator(common.scale, values) {
-      rules.total(nodes, rules.numerators(values, common.scale))
+  if count > 0 { one_more_block(number, block_of, terms, count - 1) }
+}
+
+proof fn blocks_add_up_to_zero(blocks: [Block], block_of: [Int], terms: [Int], count: Int) {
+  require lists_each_node_once(blocks, block_of), terms.size == block_of.size
+  require 0 <= count <= blocks.size, every block in blocks { block.nodes.sum(id => terms[id]) == 0 }
+
+  claim sum_before(count, block_of, terms, terms.size) == 0
+
+  if count > 0 {
+    blocks_add_up_to_zero(blocks, block_of, terms, count - 1)
+    one_more_block(count - 1, block_of, terms, terms.size)
+    prove blocks[count - 1].nodes.sum(id => terms[id]) == 0
+  }
+}
+
+pub proof fn means_keep_total(fit: Fit, nodes: [Node], edges: [Edge]) {
+  require has_right_blocks(fit, edges), fit.values.size == nodes.size
+
+  claim if all_take_their_means(fit, nodes) { keeps_total(fit.values, nodes) }
+
+  prove every common: Denominator {
+    if all_take_their_means(fit, nodes) and is_common_denominator(common.scale, fit.values) {
+      total(nodes, numerators(fit.values, common.scale))
         == nodes.sum(node => node.weight * node.value) * common.scale
     }
   } by {
-    loses_nothing(nodes, edges, values, flows, common.scale, 1)
-    loses_nothing(nodes, edges, values, flows, common.scale, -1)
+    terms = gains(nodes, fit.values, common.scale)
+    prove every block in fit.blocks { block.nodes.sum(id => terms[id]) == 0 } by {
+      prove fit.values[block.nodes[0]] == block.value
+      gains_of_one_level(nodes, fit.values, common.scale, block.value, block.nodes)
+    }
+
+    blocks_add_up_to_zero(fit.blocks, fit.block_of, terms, fit.blocks.size)
+    gains_add_up(nodes, numerators(fit.values, common.scale), terms, common.scale, nodes.size)
   }
 }

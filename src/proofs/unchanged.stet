@@ -15,7 +15,7 @@ pub proof fn least_change_leaves_order_alone(
 
   if is_in_order(nodes, edges) {
     rival = Rival { units: nodes.map(node => node.value), scale: 1 }
-    prove rival.is_allowed(nodes.size, edges)
+    prove rival.is_feasible(nodes, edges)
 
     // That rival would beat any worst change above 0.
     prove worst.top.exact() <= 0
@@ -32,6 +32,7 @@ pub proof fn closest_leaves_order_alone(values: [Fraction], nodes: [Node], edges
     scale = product_of_denominators(values)
     product_is_common(values)
     rival = Rival { units: nodes.map(node => node.value * scale), scale }
+    prove rival.is_feasible(nodes, edges)
     units = numerators(values, scale)
     prove squared_error(nodes, rival.units, scale) == 0
 

@@ -1,4 +1,4 @@
-// Why one conflict shows that a worst change can't be avoided.
+// Why one conflict, or one limit, shows that a worst change can't be avoided.
 
 part of checks
 
@@ -18,7 +18,7 @@ proof fn conflict_is_unavoidable(
   prove every rival: Rival {
     if rival.is_allowed(nodes.size, edges) { not rival.changes_less_than(worst, nodes) }
   } by {
-    rival_follows_path(rival, edges, path, from, to)
+    rules.rival_follows_path(rival, edges, path, from, to)
     one_must_move(worst, nodes[from], nodes[to], rival.units[from], rival.units[to], rival.scale)
   }
 }
@@ -26,17 +26,6 @@ proof fn conflict_is_unavoidable(
 spec fn costs_at_least(worst: Fraction, first: Node, second: Node) -> Bool {
   (first.value - second.value) * first.weight * second.weight * worst.bottom.exact()
     >= worst.top.exact() * (first.weight + second.weight)
-}
-
-proof fn rival_follows_path(rival: Rival, edges: [Edge], steps: [Int], from: Int, to: Int) {
-  require rival.is_allowed(rival.units.size, edges), rules.is_path(steps, edges, from, to)
-  require 0 <= from < rival.units.size, 0 <= to < rival.units.size
-
-  claim rival.units[from] <= rival.units[to]
-
-  if steps.last() is some(last) {
-    rival_follows_path(rival, edges, steps[..steps.size - 1], from, edges[last].from)
-  }
 }
 
 // If the first node ends up at low / scale and the second at high / scale, then between them they
@@ -64,4 +53,33 @@ proof fn one_must_move(
   prove fall + rise >= (first.value - second.value) * scale
   prove (fall + rise) * (a * b * q) >= (first.value - second.value) * scale * (a * b * q)
   prove (a * fall * q) * b + (b * rise * q) * a >= (p * scale) * b + (p * scale) * a
+}
+
+spec fn is_outside_by(node: Node, distance: Int) -> Bool {
+  distance == 0
+    or (node.floor is some(floor) and floor == node.value + distance)
+    or (node.ceiling is some(ceiling) and ceiling == node.value - distance)
+}
+
+proof fn limit_is_unavoidable(worst: Fraction, nodes: [Node], at: Int, distance: Int) {
+  require 0 <= at < nodes.size, nodes[at].weight > 0, is_outside_by(nodes[at], distance)
+  require distance * nodes[at].weight * worst.bottom.exact() >= worst.top.exact()
+
+  claim every rival: Rival {
+    if rival.scale > 0 and rival.meets_limits(nodes) { not rival.changes_less_than(worst, nodes) }
+  } by {
+    it_must_move(worst, nodes[at], distance, rival.units[at], rival.scale)
+  }
+}
+
+proof fn it_must_move(worst: Fraction, node: Node, distance: Int, unit: Int, scale: Int) {
+  require node.weight > 0, scale > 0, is_outside_by(node, distance), rules.allows(node, unit, scale)
+  require distance * node.weight * worst.bottom.exact() >= worst.top.exact()
+
+  claim rules.change(node, unit, scale) * worst.bottom.exact() >= worst.top.exact() * scale
+
+  moved = max(unit - node.value * scale, node.value * scale - unit)
+  prove moved >= distance * scale
+  prove moved * (node.weight * worst.bottom.exact())
+    >= distance * scale * (node.weight * worst.bottom.exact())
 }
