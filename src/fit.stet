@@ -106,7 +106,6 @@ fn block_change(block: Block, nodes: [Node]) -> Fraction {
 
   var top = Whole(0)
   for at, id in block.nodes {
-    invariant every done in block.nodes[..at] { 0 <= done < nodes.size }
     invariant top.exact() == rules.gain(block.value, block.nodes[..at], nodes)
 
     top = top.sub(pull(nodes[id], block.value))
@@ -165,8 +164,6 @@ fn worst_change(nodes: [Node], values: [Fraction]) -> Fraction {
 
   var top = Whole(0), bottom = Whole(1)
   for index, value in values {
-    invariant bottom.exact() > 0
-
     // top / bottom is the greatest change among the nodes that are done.
     invariant if is_sound {
       is_worst_so_far(top.exact(), bottom.exact(), nodes, values, index)

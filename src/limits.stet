@@ -45,6 +45,8 @@ pub fn tightened(nodes: [Node], edges: [Edge]) -> List<Node>? fails Problem {
       if not checks.is_path(path, edges, lifter, index) { panic("the clash isn't real") }
 
       clash = Clash { floor_node: lifter, floor, ceiling_node: index, ceiling, path }
+
+      // No fit can fall along the path, as it would have to from this floor to this ceiling.
       proof rules.a_clash_rules_out_every_fit(clash, nodes, edges)
       fail Problem.limits_clash(clash)
     }
@@ -92,11 +94,7 @@ fn sources(side: Side, nodes: [Node], edges: [Edge]) -> List<Int?> {
     found[start] = start
     pending.push(start)
     while pending.pop() is some(node) {
-      invariant are_bound_by(found, side, edges)
-
       for index in network.out_edges(node) {
-        invariant are_bound_by(found, side, edges)
-
         (near, far) = side.ends(edges[index])
         if found[far] is none {
           found[far] = found[near]

@@ -23,7 +23,6 @@ pub proof fn a_clash_rules_out_every_fit(clash: Clash, nodes: [Node], edges: [Ed
     if rival.is_allowed(nodes.size, edges) { not rival.meets_limits(nodes) }
   } by {
     rival_follows_path(rival, edges, clash.path, clash.floor_node, clash.ceiling_node)
-    prove clash.floor * rival.scale > clash.ceiling * rival.scale
   }
 }
 
@@ -42,8 +41,6 @@ pub proof fn a_fit_meets_them(values: [Fraction], nodes: [Node], edges: [Edge]) 
   prove every at, node in nodes { allows(node, rival.units[at], scale) } by {
     scaling_keeps_limits(node, values[at], scale)
   }
-
-  prove rival.is_feasible(nodes, edges)
 }
 
 proof fn scaling_keeps_order(low: Fraction, high: Fraction, scale: Int) {
@@ -80,7 +77,6 @@ pub proof fn tightening_keeps_closest(
         <= squared_error(nodes, rival.units, rival.scale)
     }
   } by {
-    prove rival.is_feasible(tight, edges)
     error_ignores_limits(tight, nodes, numerators(values, rival.scale), rival.scale)
     error_ignores_limits(tight, nodes, rival.units, rival.scale)
   }

@@ -145,8 +145,9 @@ proof fn flows_outdo_pull(
 
   claim moved * exact_pull(node, value) <= min(moved, 0) * support + max(moved, 0) * restraint
 
-  prove if rules.is_at(value, node.floor) { moved >= 0 }
-  prove if rules.is_at(value, node.ceiling) { moved <= 0 }
+  // A rival can't take a node past a limit that it's at.
+  prove (moved >= 0 or not rules.is_at(value, node.floor))
+    and (moved <= 0 or not rules.is_at(value, node.ceiling))
 }
 
 proof fn error_of_first_nodes(
@@ -185,7 +186,6 @@ proof fn error_of_first_nodes(
       outflow(edges, restraints, count - 1, edges.size),
     )
     error_grows(nodes, rival.units, rival.scale, count)
-    error_grows(nodes, rules.numerators(values, rival.scale), rival.scale, count)
   }
 }
 

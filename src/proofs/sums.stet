@@ -65,7 +65,6 @@ proof fn reducing_adds_no_factor(sum: Int, common: Int, top: Int, rest: Int, oth
 
   (p, q) = (making_one(sum, other), making_one(top, rest))
   factor = sum * q.x + common * q.y
-  prove top * factor == sum
   one_means_lowest_terms(top, other, factor * p.x, p.y)
 }
 
@@ -78,13 +77,12 @@ proof fn sum_is_reduced(a: Int, b: Int, c: Int, d: Int, common: Int, top: Int, r
   claim is_in_lowest_terms(top, b * (d * rest))
 
   gcd_scales(b, d, common)
-  prove is_in_lowest_terms(b, d)
-  p = making_one(b, d)
-  one_means_lowest_terms(d, b, p.y, p.x)
   sum_shares_no_factor(a, b, c, d, common)
   sum_shares_no_factor(c, d, a, b, common)
   reducing_adds_no_factor(a * d + c * b, common, top, rest, b)
   reducing_adds_no_factor(a * d + c * b, common, top, rest, d)
   product_shares_no_factor(top, d, rest)
+
+  // The top shares no factor with any of the three, so it shares none with their product.
   product_shares_no_factor(top, b, d * rest)
 }

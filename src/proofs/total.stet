@@ -69,7 +69,6 @@ proof fn blocks_add_up_to_zero(blocks: [Block], block_of: [Int], terms: [Int], c
   if count > 0 {
     blocks_add_up_to_zero(blocks, block_of, terms, count - 1)
     one_more_block(count - 1, block_of, terms, terms.size)
-    prove blocks[count - 1].nodes.sum(id => terms[id]) == 0
   }
 }
 

@@ -80,6 +80,4 @@ proof fn it_must_move(worst: Fraction, node: Node, distance: Int, unit: Int, sca
 
   moved = max(unit - node.value * scale, node.value * scale - unit)
   prove moved >= distance * scale
-  prove moved * (node.weight * worst.bottom.exact())
-    >= distance * scale * (node.weight * worst.bottom.exact())
 }
