@@ -1,6 +1,6 @@
 import isotonic { Fraction, least_squares, least_worst_change }
 import random
-import ./helpers { chain, shown, unweighted }
+import ./helpers { chain, shown, unweighted, weighted }
 import ./larger { random_edges, random_nodes }
 import ./model { Ratio }
 
@@ -20,4 +20,14 @@ test "the total change agrees with adding up the nodes one by one" (seed: u64) {
 
   fit = least_worst_change(nodes, edges)
   expect Ratio.of(fit.total_change()).compare(model.total_change(nodes, fit.values)) == 0
+}
+
+test "many separate conflicts give a long total, which is still exact" {
+  // Each three nodes in a row are one conflict, with a denominator of their own.
+  nodes =
+    weighted(List.filled_by(900, at => (at / 3 * 10 + [7, 0, 0][at % 3], (1 << 40) + at * at)))
+  fit = least_worst_change(nodes, chain(900))
+  total = fit.total_change()
+  expect total.denominator().magnitude.bit_length() > 5000 and total.to_float() > 0.0
+  expect Ratio.of(total).compare(model.total_change(nodes, fit.values)) == 0
 }
