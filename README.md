@@ -17,7 +17,7 @@ fn main() {
 }
 ```
 
-demo/main.stet mends a price list in both modes. Run it with `stet run demo/main.stet`.
+demo/main.stet mends a price list in both modes, with and without limits. Run it with `stet run demo/main.stet`.
 
 ## Calls
 
@@ -26,18 +26,41 @@ demo/main.stet mends a price list in both modes. Run it with `stet run demo/main
 | `least_squares(nodes, edges)` | The sum of each node's weight times the square of the distance that it moves |
 | `least_worst_change(nodes, edges)` | The greatest of any node's weight times the distance that it moves |
 
-In both, no node can be brought nearer to its own value without breaking an edge or moving another node further.
+In both, no node can be brought nearer to its own value without breaking an edge or a limit, or moving another node further.
 
-A value is any Int, and a weight is any positive Int, which is 1 if you leave it out. Edges name nodes by index, and may form cycles. A call fails with `:weight_not_positive(node)` or `:edge_out_of_range(edge)`, or with `:too_large` beyond 2^30 nodes or edges. Otherwise it returns a `Fit`:
+A value is any Int, and a weight is any positive Int, which is 1 if you leave it out. Edges name nodes by index, and may form cycles. A call fails with `:weight_not_positive(node)` or `:edge_out_of_range(edge)`, with `:too_large` beyond 2^30 nodes or edges, or with `:limits_clash(clash)`, which is described below. Otherwise it returns a `Fit`:
 
 | Field | What it holds |
 |-|-|
 | `values` | Each node's new value, as an exact `Fraction` |
-| `blocks` | The pools of nodes that end up equal and are joined by edges. Each has its `value`, its `nodes` and the `edges` that bind it. A node that isn't pooled has a block to itself |
+| `blocks` | The pools of nodes that end up equal and are joined by edges. Each has its `value`, its `nodes` and the `edges` that bind it. `at_floor` and `at_ceiling` list its nodes that end up exactly at their own limits. A node that isn't pooled has a block to itself |
 | `block_of` | The index of each node's block |
 | `worst_change` | The greatest of any node's weight times the distance that it moved |
+| `block_changes` | For each block, the new weighted total of its nodes minus the old |
+| `total_change()` | The new weighted total minus the old. It's added up each time that you call it |
 
-A `Fraction` is in lowest terms and prints as `22/3`. It has `==`, `compare(other)`, `numerator()`, `denominator()`, `to_float()` and `to_int(rounding)`, and `Fraction(22, 3)` makes one, or panics if the denominator isn't positive. Values that are all rounded in the same way, such as `:half_even`, still satisfy every edge.
+A `Fraction` is in lowest terms and prints as `22/3`. It has `==`, `compare(other)`, `numerator()`, `denominator()`, `to_float()` and `to_int(rounding)`, and `Fraction(22, 3)` makes one, or panics if the denominator isn't positive. Values that are all rounded in the same way, such as `:half_even`, still satisfy every edge and limit.
+
+## Floors, ceilings and fixed values
+
+A node may have a `floor`, a `ceiling` or both. Each is any Int and is inclusive, so an equal floor and ceiling fix the node. Its own value may lie outside them.
+
+```stet
+nodes = [Node { value: 12, ceiling: 2 }, Node { value: 6 }, Node { value: 0, floor: 1 }]
+fit = isotonic.least_squares(nodes, [Edge { from: 0, to: 1 }, Edge { from: 1, to: 2 }])
+Console.print("{fit.values}")  // [2, 3, 3]
+Console.print("{fit.blocks[0].at_ceiling} {fit.total_change()}")  // [0] -10
+```
+
+Both calls return the best fit that satisfies every edge and limit. If the fit without limits already meets them all, they change no value. By squared error, a block takes its weighted mean, or else the nearest value that its nodes' limits allow. By worst change, a move that a limit forces counts like any other.
+
+A floor reaches its own node, and every node that edges lead to from there. If it's above the ceiling of one of those, the call fails with `:limits_clash(clash)`, which prints as "node 1's floor of 9 is above node 3's ceiling of 5". The `Clash` says what to renegotiate:
+
+| Field | What it holds |
+|-|-|
+| `ceiling_node`, `ceiling` | The first node whose ceiling is below a floor that reaches it, and that ceiling |
+| `floor_node`, `floor` | The node with the highest floor that reaches it, or the first if several tie, and that floor |
+| `path` | The indexes of the fewest edges that lead from `floor_node` to `ceiling_node`, in order. It's empty if they're the same node |
 
 ## How sure you can be
 
@@ -45,26 +68,31 @@ Each proof is about the calls that return, and takes the claims of Stet's `big` 
 
 **Checked on every call.** The searches aren't proved. Instead, every call checks its own answer, and panics if a check fails. It's proved that any answer which passes those checks has these properties, in exact arithmetic:
 
-- Every edge holds, so nodes on a cycle have equal values.
-- Values that already satisfy every edge come back unchanged.
-- From `least_squares`, no other fractions that satisfy the edges have a smaller squared error. The weighted total is preserved, and each block's value is the weighted mean of its nodes.
-- From `least_worst_change`, no other fractions that satisfy the edges keep every change below `worst_change`.
+- Every edge and every limit holds, so nodes on a cycle have equal values.
+- Values that already satisfy every edge and limit come back unchanged.
+- From `least_squares`, no other fractions that satisfy the edges and limits have a smaller squared error. Each block's value is the weighted mean of its nodes, or is above that and at one of their floors, or is below it and at one of their ceilings. If every block is at its mean, as it always is without limits, the weighted total is preserved.
+- From `least_worst_change`, no other fractions that satisfy the edges and limits keep every change below `worst_change`.
+- Limits are refused exactly when no fractions satisfy them and the edges. The clash is real: its nodes have that floor and that ceiling, the floor is the higher, and its path leads from one to the other.
 
 **Proved of the code itself,** in both modes:
 
-- A call only fails for the bad input above, and always refuses that. Unless the input is too large, the failure names the first bad weight, or else the first bad edge.
+- Apart from a clash, a call only fails for the bad input above. It always refuses that, ahead of any clash. Unless the input is too large, the failure names the first bad weight, or else the first bad edge.
 - Each node is in exactly one block, `block_of` points to it, and the block has the node's value. No block is empty, and they're in the order of their first nodes.
 - A block lists just the edges between its nodes, and those join all of its nodes together. Every other edge has room to spare. A block's nodes and edges are in ascending order.
-- `worst_change` is the greatest of the nodes' changes.
+- `at_floor` and `at_ceiling` list just the block's nodes that are at their own floor and ceiling, in ascending order.
+- `worst_change` is the greatest of the nodes' changes, and each of `block_changes` is its block's new weighted total minus the old.
 - `Fraction(n, d)` is n/d. Every Fraction is in lowest terms, as `numerator()` and `denominator()` give it, and `==` and `compare` go by value.
 - `to_int` rounds as it's told to, gives an answer for any fraction within an Int's range, and never reverses the order of two fractions that are rounded in the same way.
 
 **Only tested:**
 
-- That a call finishes, and passes its checks without a panic. Both modes are compared with textbook formulas on graphs of 6 nodes, and run on graphs of up to 50,000.
+- That a call finishes, and passes its checks without a panic. Both modes are compared with slow models on graphs of 6 nodes, and run on graphs of up to 50,000, with and without limits.
+- Which clash is named, and that its path has the fewest edges, on graphs of 6 nodes.
+- That limits which the fit already meets change no value, and that numbering doesn't affect the fit, on graphs of 60 nodes.
+- That `total_change()` adds up to the right total, on graphs of 60 nodes and a chain of 900. Each of its additions is proved.
 - That `least_worst_change` moves no node needlessly, on graphs of 6 and 60 nodes. Its claims only limit the worst change.
-- Which of the equally good fits `least_worst_change` picks, so also that a node which conflicts with no other keeps its value. That's compared with a slow model of the rules in NOTES.md, on graphs of 6 nodes.
-- That every fitted value is within an Int's range.
+- Which of the equally good fits `least_worst_change` picks, so also that a node which conflicts with nothing keeps its value. That's compared with a slow model of the rules in NOTES.md, on graphs of 6 nodes.
+- That every fitted value is within an Int's range, and still meets its limits when it's rounded.
 - That `to_float` gives the nearest float, and how a Fraction and a failure print.
 - How long a call takes. test/patterns.stet limits that for `least_squares`, on long, thin graphs of 80,000 nodes.
 
@@ -74,9 +102,15 @@ These are the ranges over the shapes in test/large.stet, such as chains, trees a
 
 | Nodes | `least_squares` | `least_worst_change` |
 |-|-|-|
-| 100,000 | 0.02 to 0.8 s | 0.02 to 0.13 s |
-| 1,000,000 | 0.3 to 33 s | 0.4 to 3.6 s |
+| 100,000 | 0.02 to 1 s | 0.03 to 0.14 s |
+| 100,000, with limits | 0.02 to 1.3 s | 0.03 to 0.15 s |
+| 1,000,000 | 0.3 to 25 s | 0.4 to 3.6 s |
+| 1,000,000, with limits | 0.2 to 36 s | 0.5 to 4.7 s |
 
-Values and weights that both use all 64 bits take two to six times as long. A million nodes with three million edges need about 650 MB.
+Limits can make one graph's `least_squares` faster or slower. The most that they're known to slow it is about nine times, where they break one large pool into many.
+
+Values and weights that both use all 64 bits take up to six times as long. A million nodes with three million edges need about 850 MB with limits, and less without.
 
 Those aren't bounds, and `least_squares` can take quadratic time. The slowest input that's known is a grid three nodes wide, whose values and weights span ten or more orders of magnitude. It takes 9 s for 100,000 nodes and 50 s for 200,000.
+
+`total_change()` usually adds little. But after `least_worst_change`, many separate conflicts with large, unrelated weights give it a very long denominator, and it takes quadratic time. With 64-bit weights, that was 0.1 s for 100,000 nodes and about 9 s for 1,000,000.
