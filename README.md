@@ -94,7 +94,7 @@ Each proof is about the calls that return, and takes the claims of Stet's `big` 
 - Which of the equally good fits `least_worst_change` picks, so also that a node which conflicts with nothing keeps its value. That's compared with a slow model of the rules in NOTES.md, on graphs of 6 nodes.
 - That every fitted value is within an Int's range, and still meets its limits when it's rounded.
 - That `to_float` gives the nearest float, and how a Fraction and a failure print.
-- How long a call takes. test/patterns.stet limits that for `least_squares`, on long, thin graphs of 80,000 nodes.
+- How long a call takes. test/patterns.stet limits that for `least_squares`, on long, thin graphs of 80,000 nodes, or 30,000 with limits.
 
 ## Speed
 

@@ -4,7 +4,10 @@
 import isotonic { Edge, Node }
 import tasks
 
-const node_count = 80_000
+const unlimited_count = 80_000
+
+// There are four times as many cases with limits, so they're smaller.
+const limited_count = 30_000
 
 // This is over ten times what any of them should take.
 const time_limit = 5s
@@ -13,7 +16,7 @@ type Shape = chain | two_way | fence | ladder | broom | fan
 type Pattern = alternating | widening | falling | valley
 type Limits = unlimited | ramp | near_values | corridor | fixed_middle
 
-fn edges_of(shape: Shape) -> List<Edge> {
+fn edges_of(shape: Shape, node_count: Int) -> List<Edge> {
   var pairs = List<(Int, Int)>()
   for to in 1..node_count {
     match shape {
@@ -32,7 +35,7 @@ fn edges_of(shape: Shape) -> List<Edge> {
   pairs.map(((from, to)) => Edge { from, to })
 }
 
-fn nodes_of(pattern: Pattern, is_weighted: Bool) -> List<Node> {
+fn nodes_of(pattern: Pattern, is_weighted: Bool, node_count: Int) -> List<Node> {
   List.filled_by(node_count, at => {
     value = match pattern {
       :alternating => -(at % 2) * node_count * node_count - at
@@ -47,6 +50,7 @@ fn nodes_of(pattern: Pattern, is_weighted: Bool) -> List<Node> {
 
 // No floor here is above any ceiling.
 fn limited(nodes: [Node], limits: Limits) -> List<Node> {
+  node_count = nodes.size
   sorted = nodes.map(node => node.value).sorted()
   List.filled_by(node_count, at => {
     (node, median) = (nodes[at], sorted[node_count / 2])
@@ -95,8 +99,9 @@ fn main() -> u8 {
   for shape in Shape.all {
     for pattern in Pattern.all {
       for is_weighted in [false, true] {
-        (nodes, edges) = (nodes_of(pattern, is_weighted), edges_of(shape))
         for limits in Limits.all {
+          count = if limits is :unlimited { unlimited_count } else { limited_count }
+          (nodes, edges) = (nodes_of(pattern, is_weighted, count), edges_of(shape, count))
           if not is_quick_both_ways(limited(nodes, limits), edges) {
             Console.print("failed: {shape} {pattern} {limits}, weighted: {is_weighted}")
             exit_code = 1
