@@ -1,7 +1,7 @@
 # Notes
 
 ## Open questions
-None.
+**What should happen when rounding to a step would break a limit?** The ticket on steps doesn't mention limits. A price held at its floor of 1112 rounds to 1110 in steps of 5, which rules 1 and 8 forbid. For now the limit wins: that value is rounded the other way, to 1115, and the call fails if no multiples can meet the limits, as with a price fixed at 1112. The alternatives are to fail in both cases, or to let rounded values break limits.
 
 ## Rules that must always hold
 1. Every edge and every limit holds in the result, so nodes on a cycle get equal values.
@@ -9,12 +9,15 @@ None.
 3. In squared-error mode, no other values that satisfy the edges and limits are as close.
 4. In squared-error mode, each block takes exactly its weighted mean if its nodes' limits allow that, and otherwise the nearest value that they allow. So the weighted total is preserved unless a limit keeps a block from its mean.
 5. In worst-change mode, no other values that satisfy the edges and limits have a smaller worst change. A node's change is its weight times the distance that it moves, even if a limit forces the move.
-6. Nothing is rounded and nothing overflows, whatever the values, weights and limits.
+6. Nothing in a fit is rounded and nothing overflows, whatever the values, weights and limits.
 7. Each node is in exactly one block, which `block_of` points to. A block lists just the edges that bind it, and just the nodes that are at their own floor or ceiling.
-8. A Fraction is in lowest terms, so == compares values. Values that are all rounded in the same way still satisfy every edge and limit.
+8. A Fraction is in lowest terms, so == compares values. Values that are all rounded to whole numbers in the same way still satisfy every edge and limit, and so do the values that are returned for a step.
 9. In both modes, no node can be brought nearer to its own value without breaking an edge or a limit, or moving another node further.
 10. If the fit without limits already meets them all, the limits change no value.
 11. Limits are refused exactly when no values could satisfy them and the edges, and the clash that's named is real.
+12. Every integer that's returned for a step is a multiple of it, and is less than one step from its node's exact fitted value.
+13. That integer is the exact value rounded once, in the way that was asked for, unless no multiples that satisfy the edges and limits could give the node that value.
+14. A step changes nothing in the fit itself.
 
 ## Other rules
 Many fits have the least worst change, and the lesser changes aren't minimized. The fit that's returned doesn't depend on how the nodes and edges are numbered, and is chosen like this:
@@ -25,3 +28,5 @@ Many fits have the least worst change, and the lesser changes aren't minimized. 
 - Then the nodes that were raised come back down toward their own values as far as the edges and limits allow, and after them, those that were lowered go back up.
 
 If several things are wrong with the input, the failure names the first bad weight, or if there's none, the first bad edge, or if there's none, a clash of limits. Input that's too large is refused as that, before any of those is looked at.
+
+With a step, those failures come first. Next is a step that isn't positive, then the first node whose value won't fit in an Int when it's rounded as asked, then limits that no multiples can meet, and last the first node whose value won't fit once a limit has turned it the other way.
