@@ -133,6 +133,15 @@ pub proof fn rounding_keeps_order(low: Fraction, high: Fraction, rounding: Round
   }
 }
 
+// Rounds once to a multiple of the step, or returns none if that's too large for an Int.
+internal fn Fraction.to_multiple(self, step: Int, rounding: Round) -> Int? {
+  require step > 0
+
+  count = @numerator().div_rounded(@denominator().mul_int(step), rounding)
+    else panic("neither the bottom nor the step is 0")
+  count.mul_int(step).to_int()
+}
+
 // Returns the nearest float.
 pub fn Fraction.to_float(self) -> F64 {
   @numerator().divide_to_float(@denominator()) else panic("no fraction here is near 2^1024")

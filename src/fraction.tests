@@ -35,6 +35,30 @@ test "a fraction that's too large for an Int doesn't round to one" {
   expect Fraction.of_wholes(Whole(Int.max_value()).add(Whole(1)), Whole(1)).to_int(:floor) is none
 }
 
+test "a fraction is rounded to a multiple once, and not by way of a whole number" {
+  expect Fraction(5573, 5).to_int(:half_up) == 1115
+  expect Fraction(5573, 5).to_multiple(10, :half_up) == 1110
+  expect Fraction(1115).to_multiple(10, :half_up) == 1120
+}
+
+test "a step of 1 rounds to a whole number" (top: Int, bottom: Positive, rounding: Round) {
+  expect Fraction(top, bottom).to_multiple(1, rounding) == Fraction(top, bottom).to_int(rounding)
+}
+
+test "a multiple stays as it is" (n: Int, step: Positive, rounding: Round) {
+  multiple = n - n % step
+  expect Fraction(multiple).to_multiple(step, rounding) == multiple
+}
+
+test "a multiple has to fit in an Int" {
+  (low, high) = (Int.min_value(), Int.max_value())
+  expect Fraction(high).to_multiple(2, :floor) == high - 1
+  expect Fraction(high).to_multiple(2, :ceiling) is none
+  expect Fraction(low + 1).to_multiple(2, :floor) == low
+  expect Fraction(low).to_multiple(high, :ceiling) == -high
+  expect Fraction(low).to_multiple(high, :floor) is none
+}
+
 test "numbers beyond 64 and 128 bits are printed in full" {
   huge = Whole(Int.min_value()).mul(Whole(Int.min_value())).mul(Whole(Int.min_value()))
   digits = "784637716923335095479473677900958302012794430558004314112"
