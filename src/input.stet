@@ -28,7 +28,8 @@ pub fn pull(node: Node, level: Fraction) -> Whole {
 // Says that the node at index `from` must not exceed the one at index `to`.
 pub data Edge { from: Int, to: Int }
 
-// A floor that's above the ceiling of a node that it reaches.
+// A floor that's above the ceiling of a node that it reaches. In a clash over a step, floors are
+// compared as if they'd been rounded up to a multiple, but the fields hold the nodes' own limits.
 pub data Clash {
   // The node with the highest floor that reaches `ceiling_node`, or the first of those that tie.
   floor_node: Int,
