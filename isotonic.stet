@@ -11,6 +11,7 @@ import ./src/limits
 import ./src/minimax
 import ./src/rules
 import ./src/squares
+import ./src/steps
 
 pub type Node = input.Node
 pub type Edge = input.Edge
@@ -19,6 +20,8 @@ pub type Clash = input.Clash
 pub type Fraction = fraction.Fraction
 pub type Fit = fit.Fit
 pub type Block = fit.Block
+pub type SteppedFit = steps.SteppedFit
+pub type StepProblem = steps.StepProblem
 
 // Returns the values that satisfy every edge and limit and have the least squared error, which is
 // the sum of each node's weight times the square of the distance that it moves.
@@ -114,4 +117,28 @@ pub fn least_worst_change(nodes: [Node], edges: [Edge]) -> Fit fails Problem {
   proof rules.tightening_keeps_unavoidable(answer.worst_change, tight, nodes, edges)
   proof rules.least_change_leaves_order_alone(answer.worst_change, answer.values, nodes, edges)
   answer
+}
+
+// Returns the fit from `least_squares`, along with its values rounded once to multiples of the
+// step. A value is rounded the other way if it would otherwise cross a limit that reaches it.
+pub fn least_squares_in_steps(
+  nodes: [Node],
+  edges: [Edge],
+  step: Int,
+  rounding: Round,
+) -> SteppedFit fails Problem | StepProblem {
+  exact = least_squares(nodes, edges)
+  SteppedFit { values: steps.round(exact.values, nodes, edges, step, rounding), exact }
+}
+
+// Returns the fit from `least_worst_change`, along with its values rounded once to multiples of the
+// step. A value is rounded the other way if it would otherwise cross a limit that reaches it.
+pub fn least_worst_change_in_steps(
+  nodes: [Node],
+  edges: [Edge],
+  step: Int,
+  rounding: Round,
+) -> SteppedFit fails Problem | StepProblem {
+  exact = least_worst_change(nodes, edges)
+  SteppedFit { values: steps.round(exact.values, nodes, edges, step, rounding), exact }
 }

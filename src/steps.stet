@@ -4,9 +4,17 @@
 // a multiple. Such a value is rounded the other way, as are any that the limit reaches by edges.
 
 import ./checks
+import ./fit { Fit }
 import ./fraction { Fraction }
 import ./input { Clash, Edge, Node }
 import ./limits
+
+pub data SteppedFit {
+  // The new value of each node, as a multiple of the step. They satisfy every edge and limit.
+  values: List<Int>,
+  // The fit that they were rounded from. Its blocks and changes are those of the exact values.
+  exact: Fit,
+}
 
 pub type StepProblem =
   | step_not_positive

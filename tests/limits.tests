@@ -5,9 +5,9 @@ import random
 import ./helpers { arrows, chain, random_limited_graph, shown, unweighted, weighted }
 import ./model { Pairs, Ratio, node_count }
 
-type Mode = squares | worst_change
+pub type Mode = squares | worst_change
 
-fn Mode.fit(self, nodes: [Node], edges: [Edge]) -> Fit {
+pub fn Mode.fit(self, nodes: [Node], edges: [Edge]) -> Fit {
   match self {
     :squares => least_squares(nodes, edges)
     :worst_change => least_worst_change(nodes, edges)

@@ -1,0 +1,100 @@
+// Rounding to a step, in both modes.
+
+import isotonic { Clash, Edge, Fraction, Node, SteppedFit }
+import ./helpers { arrows, chain, shown, unweighted, weighted }
+import ./limits { Mode }
+
+fn in_steps(mode: Mode, nodes: [Node], edges: [Edge], step: Int, rounding: Round) -> SteppedFit {
+  match mode {
+    :squares => isotonic.least_squares_in_steps(nodes, edges, step, rounding)
+    :worst_change => isotonic.least_worst_change_in_steps(nodes, edges, step, rounding)
+  }
+}
+
+test "a price list comes in steps of 5 or 10" {
+  nodes = weighted([(600, 8), (1150, 4), (1090, 1), (900, 3), (1050, 2), (1900, 1)])
+  edges = arrows([(0, 1), (1, 2), (3, 4), (4, 5), (0, 3), (1, 4), (2, 5)])
+  expect in_steps(each(Mode.all), nodes, edges, 5, :half_even).values
+    == [600, 1115, 1115, 900, 1115, 1900]
+  expect in_steps(:squares, nodes, edges, 10, :half_even).values
+    == [600, 1110, 1110, 900, 1110, 1900]
+  expect in_steps(:worst_change, nodes, edges, 10, :half_even).values
+    == [600, 1120, 1120, 900, 1120, 1900]
+}
+
+test "the exact value is rounded once, and the fit stays as it is" {
+  stepped = in_steps(each(Mode.all), weighted([(1117, 3), (1111, 2)]), chain(2), 10, :half_up)
+  expect stepped.values == [1110, 1110]
+  expect shown(stepped.exact) == "5573/5 5573/5" and stepped.exact.total_change() == Fraction(0)
+}
+
+test "a tie goes to an even number of steps, away from 0 or toward it" {
+  (mode, nodes) = (each(Mode.all), unweighted([-25, -15, 5, 15, 25]))
+  expect in_steps(mode, nodes, [], 10, :half_even).values == [-20, -20, 0, 20, 20]
+  expect in_steps(mode, nodes, [], 10, :half_up).values == [-30, -20, 10, 20, 30]
+  expect in_steps(mode, nodes, [], 10, :half_down).values == [-20, -10, 0, 10, 20]
+}
+
+test "values can be rounded in each of four directions" {
+  (mode, nodes) = (each(Mode.all), unweighted([-7, 10, 13]))
+  expect in_steps(mode, nodes, chain(3), 5, :floor).values == [-10, 10, 10]
+  expect in_steps(mode, nodes, chain(3), 5, :ceiling).values == [-5, 10, 15]
+  expect in_steps(mode, nodes, chain(3), 5, :down).values == [-5, 10, 10]
+  expect in_steps(mode, nodes, chain(3), 5, :up).values == [-10, 10, 15]
+}
+
+test "a step of 1 gives whole numbers" {
+  nodes = weighted([(3, 1), (8, 2), (6, 1)])
+  expect in_steps(each(Mode.all), nodes, chain(3), 1, :ceiling).values == [3, 8, 8]
+}
+
+test "a step below 1 is refused, even with no nodes" {
+  (mode, rounding) = (each(Mode.all), each(Round.all))
+  expect in_steps(mode, [], [], 5, rounding).values.is_empty()
+  expect in_steps(mode, [], [], each(0, -5), rounding) fails :step_not_positive
+}
+
+test "the fit's own failures come before a bad step" {
+  mode = each(Mode.all)
+  expect in_steps(mode, weighted([(1, 0)]), [], 0, :floor) fails :weight_not_positive(0)
+  expect in_steps(mode, unweighted([1]), chain(2), 0, :floor) fails :edge_out_of_range(0)
+  expect in_steps(
+    mode,
+    [Node { value: 1, floor: 2, ceiling: 1 }],
+    [],
+    0,
+    :floor,
+  ) fails :limits_clash(_)
+}
+
+test "a rounded value has to fit in 64 bits" {
+  (mode, nodes) = (each(Mode.all), unweighted([0, Int.max_value(), Int.max_value()]))
+  expect in_steps(mode, nodes, [], 10, :down).values
+    == [0, 9223372036854775800, 9223372036854775800]
+  expect in_steps(
+    mode,
+    nodes,
+    [],
+    10,
+    each(:half_even, :half_up, :half_down),
+  ) fails :rounded_out_of_range(1)
+}
+
+test "a price that's held at its cost isn't rounded below it" {
+  nodes = [Node { value: 1120, floor: 1112 }, Node { value: 1000 }, Node { value: 1112 }]
+  stepped = in_steps(each(Mode.all), nodes, chain(2), 5, :half_even)
+  expect shown(stepped.exact) == "1112 1112 1112"
+  expect stepped.values == [1115, 1115, 1110]
+}
+
+test "a price that's fixed between two multiples is refused" {
+  (mode, nodes) = (each(Mode.all), [Node { value: 1100, floor: 1112, ceiling: 1112 }])
+  expect in_steps(mode, nodes, [], 2, :half_even).values == [1112]
+  expect in_steps(mode, nodes, [], 5, :half_even) fails :no_multiple_between(Clash {
+    floor_node: 0,
+    floor: 1112,
+    ceiling_node: 0,
+    ceiling: 1112,
+    path: [],
+  })
+}
