@@ -16,7 +16,7 @@ pub fn chain(node_count: Int) -> List<Edge> {
 pub fn shown(fit: Fit) -> Text { fit.values.map(value => "{value}").join(" ") }
 
 // Gives the nodes limits that can be met, by drawing them around values that satisfy every edge.
-fn with_random_limits(
+pub fn with_random_limits(
   edit rng: random.Rng,
   nodes: [Node],
   edges: [Edge],

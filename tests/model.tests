@@ -320,3 +320,57 @@ fn extreme(ratios: [Ratio], direction: Int) -> Ratio {
 
   ratios[best]
 }
+
+// The multiples just below and just above a value, which are the same if it's a multiple itself.
+fn multiples_around(value: Ratio, step: Int) -> (Int, Int) {
+  var below = 0
+  while ratio(below, 1).compare(value) > 0 { below -= step }
+  while ratio(below + step, 1).compare(value) <= 0 { below += step }
+  (below, if ratio(below, 1).compare(value) == 0 { below } else { below + step })
+}
+
+fn rounded(value: Ratio, step: Int, rounding: Round) -> Int {
+  (below, above) = multiples_around(value, step)
+  (inward, outward) = if below < 0 { (above, below) } else { (below, above) }
+  side = value.compare(ratio(below + above, 2))
+  match rounding {
+    :floor => below
+    :ceiling => above
+    :down => inward
+    :up => outward
+    :half_up | :half_down | :half_even if side != 0 => if side < 0 { below } else { above }
+    :half_up => outward
+    :half_down => inward
+    :half_even => if below / step % 2 == 0 { below } else { above }
+  }
+}
+
+pub fn satisfy_edges_and_limits(values: [Int], nodes: [Node], edges: [Edge]) -> Bool {
+  for at, value in values {
+    if value < (nodes[at].floor else value) or value > (nodes[at].ceiling else value) {
+      return false
+    }
+  }
+
+  edges.all(edge => values[edge.from] <= values[edge.to])
+}
+
+// This tries both multiples around each of these small values. Of the lists that break no edge or
+// limit, the one with the fewest values that aren't rounded as asked wins.
+pub fn in_steps(
+  values: [Fraction],
+  nodes: [Node],
+  edges: [Edge],
+  step: Int,
+  rounding: Round,
+) -> List<Int>? {
+  around = values.map(value => multiples_around(Ratio.of(value), step))
+  asked = values.map(value => rounded(Ratio.of(value), step, rounding))
+  lists = List.filled_by(1 << node_count, set => {
+    all_nodes.map(node => if has_node(set, node) { around[node].1 } else { around[node].0 })
+  })
+
+  lists
+    .filter(list => satisfy_edges_and_limits(list, nodes, edges))
+    .min_by(list => all_nodes.count(node => list[node] != asked[node]))
+}

@@ -1,8 +1,10 @@
 // Rounding to a step, in both modes.
 
 import isotonic { Clash, Edge, Fraction, Node, SteppedFit }
-import ./helpers { arrows, chain, shown, unweighted, weighted }
+import random
+import ./helpers { arrows, chain, random_limited_graph, shown, unweighted, weighted }
 import ./limits { Mode }
+import ./model { Pairs, SmallNode, node_count }
 
 fn in_steps(mode: Mode, nodes: [Node], edges: [Edge], step: Int, rounding: Round) -> SteppedFit {
   match mode {
@@ -97,4 +99,85 @@ test "a price that's fixed between two multiples is refused" {
     ceiling: 1112,
     path: [],
   })
+}
+
+type SmallStep = Int where 1 <= it <= 5
+
+test "without limits, the values agree with the model" (
+  small: [SmallNode; node_count],
+  pairs: Pairs,
+  mode: Mode,
+  step: SmallStep,
+) {
+  (nodes, edges) = (small.map(drawn => drawn.node()), model.edges_of(pairs))
+  rounding = each(Round.all)
+  stepped = in_steps(mode, nodes, edges, step, rounding)
+  expect stepped.exact == mode.fit(nodes, edges)
+  expect model.in_steps(stepped.exact.values, nodes, edges, step, rounding) == stepped.values
+}
+
+test "with limits, the values agree with the model, and are refused just when it finds none" (
+  small: [SmallNode; node_count],
+  pairs: Pairs,
+  seed: u64,
+  mode: Mode,
+) {
+  var rng = random.new(seed)
+  edges = model.edges_of(pairs)
+  nodes = helpers.with_random_limits(edit rng, small.map(drawn => drawn.node())[..], edges, 9)
+  fit = mode.fit(nodes, edges)
+  for step in 1..=5 {
+    for rounding in Round.all {
+      expected = model.in_steps(fit.values, nodes, edges, step, rounding)
+      stepped = in_steps(mode, nodes, edges, step, rounding) catch :no_multiple_between(clash) {
+        expect expected is none
+        expect_clash(clash, nodes, edges, step)
+        continue
+      }
+
+      expect stepped.exact == fit and expected == stepped.values
+    }
+  }
+}
+
+// The clash has to be the one that the limits would have if they were moved inward to multiples.
+fn expect_clash(clash: Clash, nodes: [Node], edges: [Edge], step: Int) {
+  narrowed = nodes.map(node => Node {
+    ..node,
+    floor: node.floor.map(n => n + (-n).floor_mod(step)),
+    ceiling: node.ceiling.map(n => n - n.floor_mod(step)),
+  })
+
+  expect model.clash(narrowed, edges) == (clash.floor_node, clash.ceiling_node)
+  expect nodes[clash.floor_node].floor == clash.floor
+  expect nodes[clash.ceiling_node].ceiling == clash.ceiling
+  expect clash.path.size == model.distance(edges, clash.floor_node, clash.ceiling_node)
+}
+
+test "larger graphs get near multiples that break no edge or limit" (
+  seed: u64,
+  mode: Mode,
+  rounding: Round,
+) {
+  var rng = random.new(seed)
+  (drawn, edges) = random_limited_graph(edit rng, 60)
+
+  // There's no clash with one kind of limit, or with room for a multiple between the two kinds.
+  nodes = match rng.below(3) {
+    0 => drawn.map(node => Node { ..node, floor: none })
+    1 => drawn.map(node => Node { ..node, ceiling: none })
+    else => drawn.map(node => Node { ..node, ceiling: node.ceiling.map(n => n + 9) })
+  }
+
+  has_both =
+    nodes.any(node => node.floor is not none) and nodes.any(node => node.ceiling is not none)
+  step = rng.between(1, if has_both or rng.below(2) == 0 { 10 } else { 1 << 61 })
+  stepped = in_steps(mode, nodes, edges, step, rounding)
+  expect model.satisfy_edges_and_limits(stepped.values, nodes, edges)
+  for at, value in stepped.exact.values {
+    multiple = stepped.values[at]
+    expect multiple % step == 0
+    expect Fraction(multiple - step).compare(value) < 0
+    expect Fraction(multiple + step).compare(value) > 0
+  }
 }
