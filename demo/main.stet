@@ -1,8 +1,9 @@
 // Mends a price list for coffee. A larger bag must not cost less than a smaller one, and the
 // reserve must not cost less than the house blend in the same size. Then it does so again, with
-// prices that must cover their costs and keep to a contract.
+// prices that must cover their costs and keep to a contract. Each price is also given in steps of
+// 5 cents, ready for the shelf.
 
-import isotonic { Edge, Fit, Node }
+import isotonic { Edge, Node, SteppedFit }
 
 data Product { name: Text, cents: Int, weekly_sales: Int, cost: Int, is_in_contract: Bool = false }
 
@@ -18,7 +19,10 @@ const products: List<Product> = [
 const edges =
   [(0, 1), (1, 2), (3, 4), (4, 5), (0, 3), (1, 4), (2, 5)].map(((from, to)) => Edge { from, to })
 
-fn print_fit(title: Str, fit: Fit) {
+const shelf_step = 5
+
+fn print_fit(title: Str, stepped: SteppedFit) {
+  fit = stepped.exact
   Console.print("{title}:")
   for index, product in products {
     value = fit.values[index]
@@ -37,6 +41,15 @@ fn print_fit(title: Str, fit: Fit) {
   }
 
   Console.print("  weekly takings change by {fit.total_change()}")
+  Console.print("  in steps of {shelf_step} cents: {stepped.values}")
+}
+
+fn by_squares(nodes: [Node]) -> SteppedFit {
+  isotonic.least_squares_in_steps(nodes, edges, shelf_step, :half_even)
+}
+
+fn by_worst_change(nodes: [Node]) -> SteppedFit {
+  isotonic.least_worst_change_in_steps(nodes, edges, shelf_step, :half_even)
 }
 
 // Weighing by sales keeps the prices that most customers see closest to what they were.
@@ -52,12 +65,12 @@ fn Product.limited_node(self) -> Node {
 
 fn main() {
   nodes = products.map(product => product.node())
-  print_fit("Least squared error", isotonic.least_squares(nodes, edges))
-  print_fit("Least worst change", isotonic.least_worst_change(nodes, edges))
+  print_fit("Least squared error", by_squares(nodes))
+  print_fit("Least worst change", by_worst_change(nodes))
 
   var limited = products.map(product => product.limited_node())
-  print_fit("Least squared error, with limits", isotonic.least_squares(limited, edges))
-  print_fit("Least worst change, with limits", isotonic.least_worst_change(limited, edges))
+  print_fit("Least squared error, with limits", by_squares(limited))
+  print_fit("Least worst change, with limits", by_worst_change(limited))
 
   Console.print("If the cost of {products[1].name} rises to 1100:")
   limited[1].floor = 1100
