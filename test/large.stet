@@ -3,7 +3,7 @@
 //
 // To time another size, build this and give it the number of nodes.
 
-import isotonic { Edge, Node }
+import isotonic { Edge, Node, StepProblem }
 import random
 
 const default_node_count = 50_000
@@ -91,6 +91,21 @@ fn timed_fits(nodes: [Node], edges: [Edge]) -> Text {
   "{block_count} blocks, {first.ms()} ms by squares, {second.ms()} ms by worst change"
 }
 
+// Rounding is the same in both modes and much alike on all shapes, so it's timed on one of each.
+fn timed_steps(nodes: [Node], edges: [Edge]) -> Text {
+  start = Clock.monotonic()
+  _ = isotonic.least_worst_change_in_steps(
+    nodes,
+    edges,
+    5,
+    :half_even,
+  ) catch StepProblem.no_multiple_between(_) {
+    return "{(Clock.monotonic() - start).ms()} ms to refuse steps"
+  }
+
+  "{(Clock.monotonic() - start).ms()} ms in steps"
+}
+
 fn main() {
   node_count = match Env.args() {
     [count] => count.to_int() else panic("the argument is a number of nodes")
@@ -104,7 +119,9 @@ fn main() {
       nodes = nodes_of(values, node_count, edit rng)
 
       for limits in Limits.all {
-        report = timed_fits(limited(nodes, edges, limits, edit rng), edges)
+        input = limited(nodes, edges, limits, edit rng)
+        var report = timed_fits(input, edges)
+        if shape is :tangle { report += ", {timed_steps(input, edges)}" }
         Console.print("{shape} {values} {limits}: {report}")
       }
     }
