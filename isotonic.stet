@@ -127,6 +127,25 @@ pub fn least_squares_in_steps(
   step: Int,
   rounding: Round,
 ) -> SteppedFit fails Problem | StepProblem {
+  claim if succeeds { identical(result.exact, least_squares(nodes, edges)) }
+  claim if succeeds {
+    steps.is_right(result.values, result.exact.values, nodes, edges, step, rounding)
+  }
+
+  claim if fails Problem(problem) { input.is_first_problem(problem, nodes, edges) }
+  claim if fails StepProblem(problem) {
+    input.is_valid(nodes, edges)
+      and rules.can_be_met(nodes, edges)
+      and steps.is_first_problem(
+        problem,
+        least_squares(nodes, edges).values,
+        nodes,
+        edges,
+        step,
+        rounding,
+      )
+  }
+
   exact = least_squares(nodes, edges)
   SteppedFit { values: steps.round(exact.values, nodes, edges, step, rounding), exact }
 }
@@ -139,6 +158,25 @@ pub fn least_worst_change_in_steps(
   step: Int,
   rounding: Round,
 ) -> SteppedFit fails Problem | StepProblem {
+  claim if succeeds { identical(result.exact, least_worst_change(nodes, edges)) }
+  claim if succeeds {
+    steps.is_right(result.values, result.exact.values, nodes, edges, step, rounding)
+  }
+
+  claim if fails Problem(problem) { input.is_first_problem(problem, nodes, edges) }
+  claim if fails StepProblem(problem) {
+    input.is_valid(nodes, edges)
+      and rules.can_be_met(nodes, edges)
+      and steps.is_first_problem(
+        problem,
+        least_worst_change(nodes, edges).values,
+        nodes,
+        edges,
+        step,
+        rounding,
+      )
+  }
+
   exact = least_worst_change(nodes, edges)
   SteppedFit { values: steps.round(exact.values, nodes, edges, step, rounding), exact }
 }

@@ -129,16 +129,32 @@ pub proof fn rounding_keeps_order(low: Fraction, high: Fraction, rounding: Round
   claim if low.to_int(rounding) is some(a) and high.to_int(rounding) is some(b) { a <= b }
 
   if low.to_int(rounding) is some(a) and high.to_int(rounding) is some(b) {
-    rounded_in_order(a, b, low, high, rounding)
+    multiples_keep_order(a, b, low, high, 1, rounding)
   }
+}
+
+// Whether rounding this once, to a multiple of the step, gives n. It's for use in claims.
+pub spec fn Fraction.rounds_to(self, n: Int, step: Int, rounding: Round) -> Bool {
+  step > 0
+    and n % step == 0
+    and big.is_rounded_quotient(n / step, @top.exact(), @bottom.exact() * step, rounding)
+}
+
+// Whether that multiple fits in an Int.
+pub spec fn Fraction.rounds_in_range(self, step: Int, rounding: Round) -> Bool {
+  any n: Int { @rounds_to(n, step, rounding) }
 }
 
 // Rounds once to a multiple of the step, or returns none if that's too large for an Int.
 internal fn Fraction.to_multiple(self, step: Int, rounding: Round) -> Int? {
   require step > 0
 
+  claim if result is some(n) { @rounds_to(n, step, rounding) }
+  claim (result is not none) == @rounds_in_range(step, rounding)
+
   count = @numerator().div_rounded(@denominator().mul_int(step), rounding)
     else panic("neither the bottom nor the step is 0")
+  proof only_multiple(self, count.value(), step, rounding)
   count.mul_int(step).to_int()
 }
 

@@ -3,11 +3,13 @@
 // Rounding every value in the same way keeps the edges, but it can cross a limit that isn't itself
 // a multiple. Such a value is rounded the other way, as are any that the limit reaches by edges.
 
-import ./checks
+part proofs/multiples
+
 import ./fit { Fit }
 import ./fraction { Fraction }
 import ./input { Clash, Edge, Node }
 import ./limits
+import ./rules { Rival }
 
 pub data SteppedFit {
   // The new value of each node, as a multiple of the step. They satisfy every edge and limit.
@@ -35,7 +37,46 @@ StepProblem is Shown {
   }
 }
 
-// The values have to be a fit of these nodes and edges.
+pub spec fn is_right(
+  multiples: [Int],
+  values: [Fraction],
+  nodes: [Node],
+  edges: [Edge],
+  step: Int,
+  rounding: Round,
+) -> Bool {
+  rules.are_near_multiples(multiples, values, step)
+    and Rival { units: multiples, scale: 1 }.is_feasible(nodes, edges)
+    and rules.all_round_in_range(values, step, rounding)
+    and rules.are_rounded_where_allowed(multiples, values, nodes, edges, step, rounding)
+    and (rules.are_rounded(multiples, values, step, rounding) or not rules.has_no_limits(nodes))
+}
+
+// Whether this is a reason to refuse, and no other kind of reason comes before it. Of the values
+// that a limit turns out of range, and of several clashes, this doesn't say which is named.
+pub spec fn is_first_problem(
+  problem: StepProblem,
+  values: [Fraction],
+  nodes: [Node],
+  edges: [Edge],
+  step: Int,
+  rounding: Round,
+) -> Bool {
+  match problem {
+    :step_not_positive => step <= 0
+    :rounded_out_of_range(at) => if rules.all_round_in_range(values, step, rounding) {
+      rules.is_forced_out_of_range(at, nodes, edges, step)
+    } else {
+      0 <= at < values.size
+        and rules.all_round_in_range(values[..at], step, rounding)
+        and not values[at].rounds_in_range(step, rounding)
+    }
+    :no_multiple_between(clash) => rules.all_round_in_range(values, step, rounding)
+      and rules.is_real_in_steps(clash, nodes, edges, step)
+      and not rules.can_be_met_in_steps(nodes, edges, step)
+  }
+}
+
 pub fn round(
   values: [Fraction],
   nodes: [Node],
@@ -43,14 +84,35 @@ pub fn round(
   step: Int,
   rounding: Round,
 ) -> List<Int> fails StepProblem {
+  proved require input.is_valid(nodes, edges), values.size == nodes.size
+  proved require rules.satisfies(values, edges)
+
+  claim if succeeds { is_right(result, values, nodes, edges, step, rounding) }
+  claim if fails problem {
+    is_first_problem(problem, values, nodes, edges, step, rounding)
+  }
+
   if step <= 0 { fail StepProblem.step_not_positive }
 
   var multiples = List<Int>()
-  for index in 0..values.size { multiples.push(multiple_at(values, index, step, rounding)) }
+  for index in 0..values.size {
+    invariant rules.are_rounded(multiples, values[..index], step, rounding)
+
+    multiples.push(multiple_at(values, index, step, rounding))
+  }
+
+  proof rounded_list_is_right(multiples, values, nodes, edges, step, rounding)
   if meet_limits(multiples, nodes) { return multiples }
 
+  spec asked = multiples
   tight = tightened_in_steps(nodes, edges, step)
   for index, node in tight {
+    invariant multiples.size == asked.size
+    invariant every at in index..asked.size { multiples[at] == asked[at] }
+    invariant rules.are_near_multiples(multiples, values, step)
+    invariant rules.are_rounded_where_allowed(multiples, values, nodes, edges, step, rounding)
+
+    proof turning_leaves_range(values[index], asked[index], step, rounding)
     count = multiples[index] / step
     if node.floor is some(floor) and count < floor {
       multiples[index] = multiple_at(values, index, step, :ceiling)
@@ -72,6 +134,10 @@ fn multiple_at(values: [Fraction], index: Int, step: Int, rounding: Round) -> In
 }
 
 fn meet_limits(multiples: [Int], nodes: [Node]) -> Bool {
+  proved require multiples.size == nodes.size
+
+  claim result == Rival { units: multiples, scale: 1 }.meets_limits(nodes)
+
   for index, node in nodes {
     if node.floor is some(floor) and multiples[index] < floor { return false }
     if node.ceiling is some(ceiling) and multiples[index] > ceiling { return false }
@@ -83,16 +149,27 @@ fn meet_limits(multiples: [Int], nodes: [Node]) -> Bool {
 // Gives each node, as its limits, the fewest and the most steps that it can have. Unlike the
 // multiples that they stand for, those counts always fit in an Int.
 fn tightened_in_steps(nodes: [Node], edges: [Edge], step: Int) -> List<Node> {
+  proved require input.is_valid(nodes, edges), step > 0
+
+  claim if succeeds { are_counts_within(result, nodes, edges, step) }
+  claim if fails problem {
+    problem is :no_multiple_between(clash) and rules.is_real_in_steps(clash, nodes, edges, step)
+  }
+
+  claim if fails { not rules.can_be_met_in_steps(nodes, edges, step) }
+
   counted = nodes.map(node => Node {
     ..node,
     floor: node.floor.map(floor => floor.ceil_div(step)),
     ceiling: node.ceiling.map(ceiling => ceiling.floor_div(step)),
   })
 
+  proof counting_keeps_rivals(counted, nodes, edges, step)
   tightened = limits.tightened(counted, edges) catch problem {
     :limits_clash(clash) = problem else panic("the input has been validated")
     floor = nodes[clash.floor_node].floor else panic("a clash starts at a floor")
     ceiling = nodes[clash.ceiling_node].ceiling else panic("a clash ends at a ceiling")
+    proof no_multiple_between(floor, ceiling, step)
     fail StepProblem.no_multiple_between(Clash { ..clash, floor, ceiling })
   }
 
