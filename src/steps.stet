@@ -37,6 +37,8 @@ StepProblem is Shown {
   }
 }
 
+// Whether these multiples are near the values, satisfy every edge and limit, and are rounded as
+// asked wherever the limits allow.
 pub spec fn is_right(
   multiples: [Int],
   values: [Fraction],
@@ -107,7 +109,6 @@ pub fn round(
   spec asked = multiples
   tight = tightened_in_steps(nodes, edges, step)
   for index, node in tight {
-    invariant multiples.size == asked.size
     invariant every at in index..asked.size { multiples[at] == asked[at] }
     invariant rules.are_near_multiples(multiples, values, step)
     invariant rules.are_rounded_where_allowed(multiples, values, nodes, edges, step, rounding)

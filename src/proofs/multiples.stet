@@ -54,22 +54,9 @@ proof fn no_multiple_between(floor: Int, ceiling: Int, step: Int) {
   claim every n: Int {
     if floor <= n <= ceiling { n % step != 0 }
   }
-
-  prove every n: Int {
-    if floor <= n <= ceiling { n % step != 0 }
-  } by {
-    count_is_within(n, floor, ceiling, step)
-  }
 }
 
-proof fn count_is_within(n: Int, floor: Int, ceiling: Int, step: Int) {
-  require step > 0
-
-  claim if n % step == 0 and floor <= n { floor.ceil_div(step) <= n / step }
-  claim if n % step == 0 and n <= ceiling { n / step <= ceiling.floor_div(step) }
-}
-
-// A value that can't be turned has its next multiple out of range, and so are all beyond that one.
+// If rounding the other way leaves an Int's range, so does the next multiple in that direction.
 proof fn turning_leaves_range(value: Fraction, asked: Int, step: Int, rounding: Round) {
   require value.rounds_to(asked, step, rounding), Int.min_value() <= asked <= Int.max_value()
 

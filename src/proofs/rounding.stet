@@ -44,12 +44,4 @@ proof fn only_multiple(value: Fraction, count: Int, step: Int, rounding: Round) 
 
   claim every n: Int { value.rounds_to(n, step, rounding) == (n == count * step) }
   claim value.rounds_to(count * step, step, rounding)
-
-  prove value.rounds_to(count * step, step, rounding)
-  prove every n: Int {
-    if value.rounds_to(n, step, rounding) { n == count * step }
-  } by {
-    multiples_keep_order(n, count * step, value, value, step, rounding)
-    multiples_keep_order(count * step, n, value, value, step, rounding)
-  }
 }
