@@ -14,7 +14,7 @@
 8. A Fraction is in lowest terms, so == compares values. Values that are all rounded to whole numbers in the same way still satisfy every edge and limit, and so do the values that are returned for a step.
 9. In both modes, no node can be brought nearer to its own value without breaking an edge or a limit, or moving another node further.
 10. If the fit without limits already meets them all, the limits change no value.
-11. Limits are refused exactly when no values could satisfy them and the edges, and the clash that's named is real.
+11. Limits are refused exactly when no values could satisfy them and the edges, or with a step no multiples of it, and the clash that's named is real.
 12. Every integer that's returned for a step is a multiple of it, and is less than one step from its node's exact fitted value.
 13. That integer is the exact value rounded once, in the way that was asked for, unless no multiples that satisfy the edges and limits could give the node that value.
 14. A step changes nothing in the fit itself.

@@ -17,7 +17,7 @@ fn main() {
 }
 ```
 
-demo/main.stet mends a price list in both modes, with and without limits. Run it with `stet run demo/main.stet`.
+demo/main.stet mends a price list in both modes, with and without limits, and prints it in steps of 5 cents too. Run it with `stet run demo/main.stet`.
 
 ## Calls
 
@@ -39,7 +39,7 @@ A value is any Int, and a weight is any positive Int, which is 1 if you leave it
 | `block_changes` | For each block, the new weighted total of its nodes minus the old |
 | `total_change()` | The new weighted total minus the old. It's added up each time that you call it |
 
-A `Fraction` is in lowest terms and prints as `22/3`. It has `==`, `compare(other)`, `numerator()`, `denominator()`, `to_float()` and `to_int(rounding)`, and `Fraction(22, 3)` makes one, or panics if the denominator isn't positive. Values that are all rounded in the same way, such as `:half_even`, still satisfy every edge and limit.
+A `Fraction` is in lowest terms and prints as `22/3`. It has `==`, `compare(other)`, `numerator()`, `denominator()`, `to_float()` and `to_int(rounding)`, and `Fraction(22, 3)` makes one, or panics if the denominator isn't positive. Values that are all rounded to whole numbers in the same way, such as `:half_even`, still satisfy every edge and limit. For coarser steps, don't round those again, but see [Prices in steps](#prices-in-steps).
 
 ## Floors, ceilings and fixed values
 
@@ -62,6 +62,37 @@ A floor reaches its own node, and every node that edges lead to from there. If i
 | `floor_node`, `floor` | The node with the highest floor that reaches it, or the first if several tie, and that floor |
 | `path` | The indexes of the fewest edges that lead from `floor_node` to `ceiling_node`, in order. It's empty if they're the same node |
 
+## Prices in steps
+
+`least_squares_in_steps` and `least_worst_change_in_steps` also take a step and a way of rounding. They round each exact value once, to a multiple of the step.
+
+```stet
+nodes = [Node { value: 1117, weight: 3 }, Node { value: 1111, weight: 2 }]
+prices = isotonic.least_squares_in_steps(nodes, [Edge { from: 0, to: 1 }], 10, :half_up)
+Console.print("{prices.values}")  // [1110, 1110]
+Console.print("{prices.exact.values}")  // [5573/5, 5573/5]
+```
+
+They return a `SteppedFit`. Its `values` has one Int for each node, which is a multiple of the step and is less than one step from the exact value. Its `exact` is the `Fit` that you'd get with no step, so the blocks and changes there are those of the exact values.
+
+The step is any positive Int. Multiples are counted from 0, and may be negative.
+
+| Rounding | Where a value between two multiples goes |
+|-|-|
+| `:half_even`, `:half_up`, `:half_down` | To the nearer. A tie goes to an even number of steps, away from 0 or toward 0 |
+| `:floor`, `:ceiling` | Toward negative or positive infinity |
+| `:down`, `:up` | Toward 0 or away from it |
+
+The rounded values satisfy every edge and limit. **A limit outranks the way of rounding:** a value is rounded the other way if it would otherwise fall below a floor that reaches it, or rise above the ceiling of a node that it leads to. So in steps of 5, a price that's held at its floor of 1112 becomes 1115 and never 1110. Limits that are multiples of the step never have this effect.
+
+The failures above come first. After them, a call can fail with a `StepProblem`, which you catch as in `catch StepProblem.rounded_out_of_range(node) { … }`:
+
+| Failure | When |
+|-|-|
+| `step_not_positive` | The step is 0 or less, even if there are no nodes |
+| `rounded_out_of_range(node)` | A rounded value won't fit in an Int. It names the first such node |
+| `no_multiple_between(clash)` | A floor reaches a ceiling, and no multiple is within both, as with a price fixed at 1112 in steps of 5. The `Clash` is the one that you'd get by moving every limit inward to a multiple, but it holds the nodes' own limits |
+
 ## How sure you can be
 
 Each proof is about the calls that return, and takes the claims of Stet's `big` and `graph` packages as given.
@@ -73,26 +104,30 @@ Each proof is about the calls that return, and takes the claims of Stet's `big` 
 - From `least_squares`, no other fractions that satisfy the edges and limits have a smaller squared error. Each block's value is the weighted mean of its nodes, or is above that and at one of their floors, or is below it and at one of their ceilings. If every block is at its mean, as it always is without limits, the weighted total is preserved.
 - From `least_worst_change`, no other fractions that satisfy the edges and limits keep every change below `worst_change`.
 - Limits are refused exactly when no fractions satisfy them and the edges. The clash is real: its nodes have that floor and that ceiling, the floor is the higher, and its path leads from one to the other.
+- Values in steps satisfy every edge and limit. Their own check only runs if some value had to be rounded the other way, and otherwise this follows from the fit's.
 
 **Proved of the code itself,** in both modes:
 
-- Apart from a clash, a call only fails for the bad input above. It always refuses that, ahead of any clash. Unless the input is too large, the failure names the first bad weight, or else the first bad edge.
+- Apart from a clash, a call with no step only fails for the bad input above. It always refuses that, ahead of any clash. Unless the input is too large, the failure names the first bad weight, or else the first bad edge.
 - Each node is in exactly one block, `block_of` points to it, and the block has the node's value. No block is empty, and they're in the order of their first nodes.
 - A block lists just the edges between its nodes, and those join all of its nodes together. Every other edge has room to spare. A block's nodes and edges are in ascending order.
 - `at_floor` and `at_ceiling` list just the block's nodes that are at their own floor and ceiling, in ascending order.
 - `worst_change` is the greatest of the nodes' changes, and each of `block_changes` is its block's new weighted total minus the old.
 - `Fraction(n, d)` is n/d. Every Fraction is in lowest terms, as `numerator()` and `denominator()` give it, and `==` and `compare` go by value.
 - `to_int` rounds as it's told to, gives an answer for any fraction within an Int's range, and never reverses the order of two fractions that are rounded in the same way.
+- With a step, `exact` is the fit that you'd get without one. Each of `values` is a multiple of the step, and is less than one step from its exact value. It's that value rounded once as you asked, unless no multiples that satisfy the edges and limits give the node that result. Without limits, it always is.
+- A call with a step gives the fit's own failure if there is one, and otherwise always refuses a step below 1, and then the first value that's out of range when it's rounded as asked. Beyond those, it only fails if no multiples that fit in an Int satisfy the edges and limits. The two limits that `no_multiple_between` names are real, its path leads from one to the other, and no multiple is within both.
 
 **Only tested:**
 
 - That a call finishes, and passes its checks without a panic. Both modes are compared with slow models on graphs of 6 nodes, and run on graphs of up to 50,000, with and without limits.
 - Which clash is named, and that its path has the fewest edges, on graphs of 6 nodes.
+- With a step, which clash is named, on graphs of 6 nodes, and by a few examples, which failure is given if a limit turns a value out of range.
 - That limits which the fit already meets change no value, and that numbering doesn't affect the fit, on graphs of 60 nodes.
 - That `total_change()` adds up to the right total, on graphs of 60 nodes and a chain of 900. Each of its additions is proved.
 - That `least_worst_change` moves no node needlessly, on graphs of 6 and 60 nodes. Its claims only limit the worst change.
 - Which of the equally good fits `least_worst_change` picks, so also that a node which conflicts with nothing keeps its value. That's compared with a slow model of the rules in NOTES.md, on graphs of 6 nodes.
-- That every fitted value is within an Int's range, and still meets its limits when it's rounded.
+- That every fitted value is within an Int's range, and still meets its limits when `to_int` rounds it.
 - That `to_float` gives the nearest float, and how a Fraction and a failure print.
 - How long a call takes. test/patterns.stet limits that for `least_squares`, on long, thin graphs of 80,000 nodes, or 30,000 with limits.
 
@@ -108,6 +143,8 @@ These are the ranges over the shapes in test/large.stet, such as chains, trees a
 | 1,000,000, with limits | 0.2 to 36 s | 0.5 to 4.7 s |
 
 Limits can make one graph's `least_squares` faster or slower. The most that they're known to slow it is about nine times, where they break one large pool into many.
+
+A step typically adds 0.01 s for 100,000 nodes, or 0.01 to 0.03 s with limits. At a million nodes, it added at most a third to the time of `least_worst_change`.
 
 Values and weights that both use all 64 bits take up to six times as long. A million nodes with three million edges need about 850 MB with limits, and less without.
 
