@@ -95,7 +95,7 @@ The failures above come first. After them, a call can fail with a `StepProblem`,
 
 ## How sure you can be
 
-Each proof is about the calls that return, and takes the claims of Stet's `big` and `graph` packages as given.
+Each proof is about the calls that return, and takes the claims of Stet's `big` and `graph` packages as given. The rules are about the exact values, unless they mention steps. Rounding to a step can change the weighted total, go beyond `worst_change`, and move values that were already in order.
 
 **Checked on every call.** The searches aren't proved. Instead, every call checks its own answer, and panics if a check fails. It's proved that any answer which passes those checks has these properties, in exact arithmetic:
 
@@ -104,32 +104,35 @@ Each proof is about the calls that return, and takes the claims of Stet's `big` 
 - From `least_squares`, no other fractions that satisfy the edges and limits have a smaller squared error. Each block's value is the weighted mean of its nodes, or is above that and at one of their floors, or is below it and at one of their ceilings. If every block is at its mean, as it always is without limits, the weighted total is preserved.
 - From `least_worst_change`, no other fractions that satisfy the edges and limits keep every change below `worst_change`.
 - Limits are refused exactly when no fractions satisfy them and the edges. The clash is real: its nodes have that floor and that ceiling, the floor is the higher, and its path leads from one to the other.
-- Values in steps satisfy every edge and limit. Their own check only runs if some value had to be rounded the other way, and otherwise this follows from the fit's.
+- Values in steps satisfy every edge and limit too.
 
 **Proved of the code itself,** in both modes:
 
-- Apart from a clash, a call with no step only fails for the bad input above. It always refuses that, ahead of any clash. Unless the input is too large, the failure names the first bad weight, or else the first bad edge.
+- A call always refuses input that's too large, or else the first bad weight, or else the first bad edge. With no step, its only other failure is a clash.
 - Each node is in exactly one block, `block_of` points to it, and the block has the node's value. No block is empty, and they're in the order of their first nodes.
 - A block lists just the edges between its nodes, and those join all of its nodes together. Every other edge has room to spare. A block's nodes and edges are in ascending order.
 - `at_floor` and `at_ceiling` list just the block's nodes that are at their own floor and ceiling, in ascending order.
 - `worst_change` is the greatest of the nodes' changes, and each of `block_changes` is its block's new weighted total minus the old.
 - `Fraction(n, d)` is n/d. Every Fraction is in lowest terms, as `numerator()` and `denominator()` give it, and `==` and `compare` go by value.
 - `to_int` rounds as it's told to, gives an answer for any fraction within an Int's range, and never reverses the order of two fractions that are rounded in the same way.
-- With a step, `exact` is the fit that you'd get without one. Each of `values` is a multiple of the step, and is less than one step from its exact value. It's that value rounded once as you asked, unless no multiples that satisfy the edges and limits give the node that result. Without limits, it always is.
-- A call with a step gives the fit's own failure if there is one, and otherwise always refuses a step below 1, and then the first value that's out of range when it's rounded as asked. Beyond those, it only fails if no multiples that fit in an Int satisfy the edges and limits. The two limits that `no_multiple_between` names are real, its path leads from one to the other, and no multiple is within both.
+- With a step, `exact` is the fit that you'd get without one. Each of `values` is a multiple of the step, and is less than one step from its exact value.
+- Each value in steps is rounded once, as you asked. It only goes the other way if the limits and edges rule out the multiple that you asked for, which never happens without limits.
+- A call with a step first refuses what a call without one would, then a step below 1, and then the first value that won't fit in an Int when it's rounded as asked. Beyond those, it only fails if no multiples that fit in an Int satisfy the edges and limits.
+- The two limits that `no_multiple_between` names are real, its path leads from one to the other, and no multiple is within both.
 
 **Only tested:**
 
 - That a call finishes, and passes its checks without a panic. Both modes are compared with slow models on graphs of 6 nodes, and run on graphs of up to 50,000, with and without limits.
 - Which clash is named, and that its path has the fewest edges, on graphs of 6 nodes.
-- With a step, which clash is named, on graphs of 6 nodes, and by a few examples, which failure is given if a limit turns a value out of range.
+- With a step, which clash is named, on graphs of 6 nodes.
+- Which failure you get, and which node it names, if a limit makes a value round to a multiple that won't fit in an Int. A few examples cover that.
 - That limits which the fit already meets change no value, and that numbering doesn't affect the fit, on graphs of 60 nodes.
 - That `total_change()` adds up to the right total, on graphs of 60 nodes and a chain of 900. Each of its additions is proved.
 - That `least_worst_change` moves no node needlessly, on graphs of 6 and 60 nodes. Its claims only limit the worst change.
 - Which of the equally good fits `least_worst_change` picks, so also that a node which conflicts with nothing keeps its value. That's compared with a slow model of the rules in NOTES.md, on graphs of 6 nodes.
 - That every fitted value is within an Int's range, and still meets its limits when `to_int` rounds it.
 - That `to_float` gives the nearest float, and how a Fraction and a failure print.
-- How long a call takes. test/patterns.stet limits that for `least_squares`, on long, thin graphs of 80,000 nodes, or 30,000 with limits.
+- How long a call takes. test/patterns.stet limits that for `least_squares`, for four patterns of values on long, thin graphs of 80,000 nodes, or 30,000 with limits. Other values on such graphs can take minutes, as [Speed](#speed) says.
 
 ## Speed
 
@@ -148,6 +151,6 @@ A step typically adds 0.01 s for 100,000 nodes, or 0.01 to 0.03 s with limits. A
 
 Values and weights that both use all 64 bits take up to six times as long. A million nodes with three million edges need about 850 MB with limits, and less without.
 
-Those aren't bounds, and `least_squares` can take quadratic time. The slowest input that's known is a grid three nodes wide, whose values and weights span ten or more orders of magnitude. It takes 9 s for 100,000 nodes and 50 s for 200,000.
+Those aren't bounds, and `least_squares` can take quadratic time. The slowest inputs that are known are narrow grids. One that's two nodes wide, with ordinary values that fall along one side and rise along the other, takes about 40 s for 100,000 nodes and three minutes for 200,000 (see REVIEWS.md). One that's three nodes wide, whose values and weights span ten or more orders of magnitude, takes 9 s and 50 s.
 
 `total_change()` usually adds little. But after `least_worst_change`, many separate conflicts with large, unrelated weights give it a very long denominator, and it takes quadratic time. With 64-bit weights, that was 0.1 s for 100,000 nodes and about 9 s for 1,000,000.
