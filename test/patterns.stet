@@ -2,15 +2,12 @@
 // Random values mostly settle with their neighbors, but these have to be balanced from far away.
 
 import isotonic { Edge, Node }
-import tasks
+import ./timing { is_quick_both_ways }
 
 const unlimited_count = 80_000
 
 // There are four times as many cases with limits, so they're smaller.
 const limited_count = 30_000
-
-// This is over ten times what any of them should take.
-const time_limit = 5s
 
 type Shape = chain | two_way | fence | ladder | broom | fan
 type Pattern = alternating | widening | falling | valley
@@ -66,32 +63,6 @@ fn limited(nodes: [Node], limits: Limits) -> List<Node> {
       }
     }
   })
-}
-
-fn is_quick(nodes: [Node], edges: [Edge]) -> Bool {
-  limits = tasks.Limits { cpu: :total(time_limit) }
-  _ = tasks.isolated(
-    limits: limits,
-    () => isotonic.least_squares(nodes, edges).blocks.size,
-  ) catch tasks.StopReport(report) {
-    Log.line("{report}")
-    return false
-  }
-
-  true
-}
-
-// A problem is no harder upside down, but a search may find it so.
-fn is_quick_both_ways(nodes: [Node], edges: [Edge]) -> Bool {
-  negated = nodes.map(node => Node {
-    ..node,
-    value: -node.value,
-    floor: node.ceiling.map(n => -n),
-    ceiling: node.floor.map(n => -n),
-  })
-
-  reversed = edges.map(edge => Edge { from: edge.to, to: edge.from })
-  is_quick(nodes, edges) and is_quick(negated, reversed)
 }
 
 fn main() -> u8 {
