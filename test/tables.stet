@@ -1,8 +1,21 @@
 // Fits large tables and chains by squared error, and fails if one is slow or has the wrong answer.
+// Some have known answers. The rest are drawn at random, and rely on the package's own checks.
 
 import isotonic { Edge, Fit, Fraction, Node }
 import random
-import ./timing { quick_fit }
+import ./timing { is_quick_both_ways, quick_fit }
+
+const drawn_node_count = 100_000
+
+// The last two make a few long rows, which is a narrow table that's numbered line by line.
+const widths = [2, 3, 5, 10, 30, 50, 300, 20_000, 50_000]
+
+// How far back a chain's redundant edges go.
+const reaches = [2, 8]
+
+type Curves = falling | crossing | every_third | waves | walk | own_walks | own_slopes
+type Limit = unlimited | floor | ceiling | fixed
+type Order = node_by_node | backward | along_first | across_first | shuffled
 
 // Lists the edges node by node: the one across its row, and then the one along its column.
 fn table_edges(node_count: Int, width: Int) -> List<Edge> {
@@ -85,8 +98,65 @@ fn fits_a_shuffled_chain(seed: u64) -> Bool {
   outline(fit) == "2: 4999950001/99999 to 99999" and fit.blocks[1].nodes == [99_999]
 }
 
+// Nodes that are `width` apart are on the same line.
+fn drawn_values(curves: Curves, width: Int, edit rng: random.Rng) -> List<Int> {
+  count = drawn_node_count
+  ends = List.filled_by(width, _ => (rng.below(count), rng.below(count)))
+  var values = List<Int>()
+  for at in 0..count {
+    (first, last) = ends[at % width]
+    value = match curves {
+      :falling => count - at
+      :crossing => if at % 2 == 0 { count - at } else { at }
+      :every_third => if at % 3 == 0 { at } else { count - at }
+      :waves => (at % (count / 5) - count / 10).abs()
+      :walk => if at == 0 { 0 } else { values[at - 1] + rng.between(-100, 100) }
+      :own_walks => if at < width { 0 } else { values[at - width] + rng.between(-100, 100) }
+      :own_slopes => first + (last - first) * at / count
+    }
+
+    values.push(value)
+  }
+
+  values
+}
+
+// Adds noise to the values, or perhaps none, and may give one node a limit at its own value.
+fn drawn_nodes(values: [Int], edit rng: random.Rng) -> List<Node> {
+  noise = [0, 100, 10_000][rng.below(3)]
+  var nodes = values.map(value => Node { value: value + rng.between(0, noise) })
+  at = if rng.below(2) == 0 { nodes.size / 2 } else { rng.below(nodes.size) }
+  node = nodes[at]
+  nodes[at] = match Limit.all[rng.below(Limit.all.size)] {
+    :unlimited => node
+    :floor => Node { ..node, floor: node.value }
+    :ceiling => Node { ..node, ceiling: node.value }
+    :fixed => fixed(node)
+  }
+
+  nodes
+}
+
+fn in_drawn_order(take edges: List<Edge>, edit rng: random.Rng) -> List<Edge> {
+  match Order.all[rng.below(Order.all.size)] {
+    :node_by_node => {}
+    :backward => edges.reverse()
+    :along_first => edges = along_first(edges)
+    :across_first => edges = across_first(edges)
+    :shuffled => rng.shuffle(edit edges)
+  }
+
+  edges
+}
+
+fn fits_a_drawn_case(edges: [Edge], width: Int, curves: Curves, edit rng: random.Rng) -> Bool {
+  values = drawn_values(curves, width, edit rng)
+  nodes = drawn_nodes(values, edit rng)
+  is_quick_both_ways(nodes, in_drawn_order(edges, edit rng))
+}
+
 fn main() -> u8 {
-  results = [
+  var results: List<(Text, Bool)> = [
     ("a fixed price in 8,000 rows", fits_with_a_fixed_price(400_000, 200097, 200090, 18600145)),
     ("a fixed price in 4,000 rows", fits_with_a_fixed_price(200_000, 100100, 100080, 9900146)),
     ("two lines", fits_two_lines_in_either_order()),
@@ -94,6 +164,19 @@ fn main() -> u8 {
     ("curves that cross", fits_curves_that_cross()),
     ("a shuffled chain", [u64(1), 2, 3].all(seed => fits_a_shuffled_chain(seed))),
   ]
+
+  var rng = random.new(1)
+  for curves in Curves.all {
+    for width in widths {
+      edges = table_edges(drawn_node_count, width)
+      results.push(("{curves}, width {width}", fits_a_drawn_case(edges, width, curves, edit rng)))
+    }
+
+    for reach in reaches {
+      edges = redundant_chain(drawn_node_count, reach)
+      results.push(("{curves}, reach {reach}", fits_a_drawn_case(edges, reach, curves, edit rng)))
+    }
+  }
 
   var exit_code: u8 = 0
   for (name, has_passed) in results {
