@@ -4,9 +4,12 @@
 // was sent may be taken back. Once no surplus can reach a shortage, the nodes that can't reach one
 // are the upper side. No edge leaves that side, and no other such set has a larger total surplus.
 //
-// graph.Network.max_flow only takes 32-bit capacities, so this is a push-relabel method of its own.
+// A graph is peeled if it can be, which takes linear time. Any other takes a search, which can be
+// quadratic. graph.Network.max_flow only takes 32-bit capacities, so the search is a push-relabel
+// method of its own.
 
 import ./input { Edge }
+import ./peel
 import ./whole { Whole }
 
 pub data Cut {
@@ -46,7 +49,15 @@ type Flow {
   patience: Int = 0,
 }
 
-pub fn minimum_cut(take surpluses: List<Whole>, edges: [Edge]) -> Cut {
+// `is_implied` may flag any edges that the rest imply.
+pub fn minimum_cut(take surpluses: List<Whole>, edges: [Edge], is_implied: [Bool]) -> Cut {
+  // A graph that only peels in part is searched whole, since starting from what peeling has
+  // gathered can make the search far slower.
+  plan = peel.plan(surpluses.size, edges, is_implied) else return searched_cut(surpluses, edges)
+  plan.cut(surpluses)
+}
+
+fn searched_cut(take surpluses: List<Whole>, edges: [Edge]) -> Cut {
   var flow = Flow(surpluses, edges), round = 0, next_pull = 0
   loop {
     active = flow.measure_heights()

@@ -1,8 +1,27 @@
+import random
+import ./implied { implied_edges }
+import /tests/shapes { part_of_table, scrambled, tree }
+
 const node_count = 6
 
 type Index = Int where 0 <= it < node_count
 
 fn has_node(set: Int, node: Int) -> Bool { ((set >> node) & 1) == 1 }
+
+// Flow runs forward and within a side, and leaves no shortage above the cut or surplus below it.
+fn expect_settled(cut: Cut, take surpluses: List<Whole>, edges: [Edge]) {
+  for index, edge in edges {
+    flow = cut.flows[index]
+    expect flow.sign() == 0
+      or (flow.sign() > 0 and cut.is_upper[edge.from] == cut.is_upper[edge.to])
+    surpluses[edge.from] = surpluses[edge.from].sub(flow)
+    surpluses[edge.to] = surpluses[edge.to].add(flow)
+  }
+
+  for node, left in surpluses {
+    expect left.sign() != (if cut.is_upper[node] { -1 } else { 1 })
+  }
+}
 
 test "the upper side is the largest of the best sets that no edge leaves" (
   surpluses: [i8; node_count],
@@ -19,13 +38,38 @@ test "the upper side is the largest of the best sets that no edge leaves" (
     if (total, set) > best { best = (total, set) }
   }
 
-  cut = minimum_cut(surpluses.map(n => Whole(n)), pairs.map(((from, to)) => Edge { from, to }))
-  expect cut.is_upper == List.filled_by(node_count, node => has_node(best.1, node))
+  (wholes, edges) = (surpluses.map(n => Whole(n)), pairs.map(((from, to)) => Edge { from, to }))
+  for cut in [
+    minimum_cut(wholes, edges, implied_edges(node_count, edges)),
+    searched_cut(wholes, edges),
+  ] {
+    expect cut.is_upper == List.filled_by(node_count, node => has_node(best.1, node))
+    expect_settled(cut, wholes, edges)
+  }
+}
+
+test "trees and parts of tables are peeled, and get the cut that a search finds" (seed: u64) {
+  var rng = random.new(seed)
+  (width, size) = (rng.between(1, 12), rng.between(1, 100))
+  pairs = if each(true, false) {
+    tree(size, edit rng)
+  } else {
+    part_of_table(size, width, edit rng)
+  }
+
+  edges = scrambled(size, pairs, edit rng)
+  spread = each(1, 1000)
+  surpluses = List.filled_by(size, _ => Whole(rng.between(-spread, spread)))
+
+  plan = peel.plan(size, edges, List.filled(edges.size, false)) else panic("peeling got stuck")
+  cut = plan.cut(surpluses)
+  expect cut.is_upper == searched_cut(surpluses, edges).is_upper
+  expect_settled(cut, surpluses, edges)
 }
 
 test "flow is taken back to make room for a surplus that has only one way out" {
   edges = [Edge { from: 0, to: 2 }, Edge { from: 0, to: 3 }, Edge { from: 1, to: each(2, 3) }]
-  cut = minimum_cut([5, 5, -5, -5].map(n => Whole(n)), edges)
+  cut = searched_cut([5, 5, -5, -5].map(n => Whole(n)), edges)
   expect cut.is_upper == [true, true, true, true]
   expect cut.flows == (if edges[2].to == 2 { [0, 5, 5] } else { [5, 0, 5] }).map(n => Whole(n))
 }

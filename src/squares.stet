@@ -9,6 +9,7 @@
 
 import ./cut { minimum_cut }
 import ./fraction { Fraction }
+import ./implied { implied_edges }
 import ./input { Edge, Node, nearest_allowed, pull }
 import ./part { Part }
 import ./whole { Whole }
@@ -40,6 +41,9 @@ pub fn solve(nodes: [Node], edges: [Edge]) -> Solution {
     supports: List.filled(edges.size, Whole(0)),
   }
 
+  // A part holds every path between its nodes, so these edges are implied in each part too.
+  is_implied_by_id = implied_edges(nodes.size, edges)
+
   // This list stands in for the recursion, whose depth would depend on the input.
   var pending = List<Task>()
   add_tasks(edit pending, Part.of_all(nodes.size, edges).split(_ => true), Span {})
@@ -48,9 +52,10 @@ pub fn solve(nodes: [Node], edges: [Edge]) -> Solution {
     if part.edges.all(edge => nearest[ids[edge.from]] <= nearest[ids[edge.to]]) { continue }
 
     members = ids.map(id => nodes[id])
+    is_implied = part.edge_ids.map(id => is_implied_by_id[id])
     mean = weighted_mean(members)
     if middle_obstacle(members, mean, span) is some(level) {
-      sides = solution.settle_at(level, part, members)
+      sides = solution.settle_at(level, part, members, is_implied)
       for piece in take part.split(edge => sides[edge.from] == sides[edge.to]) {
         if piece.edges.is_empty() { continue }
 
@@ -62,7 +67,7 @@ pub fn solve(nodes: [Node], edges: [Edge]) -> Solution {
       continue
     }
 
-    cut = minimum_cut(members.map(node => pull(node, mean)), part.edges)
+    cut = minimum_cut(members.map(node => pull(node, mean)), part.edges, is_implied)
     if cut.is_upper.has(false) {
       add_tasks(
         edit pending,
@@ -107,7 +112,13 @@ fn middle_obstacle(nodes: [Node], mean: Fraction, span: Span) -> Int? {
 
 // Settles the members of a part that belong at this level. Returns -1, 0 or 1 for each member, as
 // it belongs below, at or above the level.
-fn Solution.settle_at(edit self, level: Int, part: Part, members: [Node]) -> List<Int> {
+fn Solution.settle_at(
+  edit self,
+  level: Int,
+  part: Part,
+  members: [Node],
+  is_implied: [Bool],
+) -> List<Int> {
   value = Fraction(level)
 
   // A floor that holds a node up holds up all that it leads to, so none of those has a shortage.
@@ -119,6 +130,7 @@ fn Solution.settle_at(edit self, level: Int, part: Part, members: [Node]) -> Lis
       pull(node, value)
     }),
     part.edges,
+    is_implied,
   )
 
   // This is the same cut, upside down. It needn't look again at the nodes that belong lower.
@@ -130,6 +142,7 @@ fn Solution.settle_at(edit self, level: Int, part: Part, members: [Node]) -> Lis
       Whole(0).sub(pull(node, value))
     }),
     part.edges.map(edge => Edge { from: edge.to, to: edge.from }),
+    is_implied,
   )
 
   sides = List.filled_by(members.size, at => Int(at_least.is_upper[at]) - Int(at_most.is_upper[at]))

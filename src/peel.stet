@@ -1,0 +1,141 @@
+// Finds a minimum cut in linear time, if the graph can be taken apart one node at a time.
+//
+// A node with at most one edge in and one edge out has no choice to make. A surplus can only go on
+// to the next node, and a shortage can only be met by way of the previous one. So the node hands it
+// to that neighbor, joins that neighbor's side, and is peeled off the graph.
+//
+// Chains and trees peel from their ends, tables peel from their corners, and so do the parts that
+// cuts leave of them. That doesn't depend on the surpluses, or on how anything is numbered.
+
+import ./cut { Cut }
+import ./input { Edge }
+import ./whole { Whole }
+
+// An edge as it's seen from one of its ends.
+data Link { edge: u32, neighbor: u32 }
+
+// A node, and the edges that it still had when it was peeled.
+data Step {
+  node: u32,
+  previous: Link?,
+  next: Link?,
+  // Whether the edge from the previous node was stretched to the next, and then stood for both.
+  is_bypassed: Bool,
+}
+
+// The way that the node hands over this surplus or shortage, if it can.
+fn Step.outlet(self, surplus: Whole) -> Link? {
+  if surplus.sign() < 0 { @previous } else { @next }
+}
+
+// An order in which a whole graph can be peeled.
+pub type Plan { steps: List<Step>, edge_count: Size }
+
+// Returns none if peeling gets stuck. It leaves out the edges that are implied by the others.
+pub fn plan(node_count: Size, edges: [Edge], is_implied: [Bool]) -> Plan? {
+  var rest = Remainder { edges: copy edges, nodes: List.filled(node_count, Junction {}) }
+  for index in 0..edges.size {
+    if not is_implied[index] { rest.attach(u32(index)) }
+  }
+
+  var steps = List<Step>(), pending = List<u32>()
+  for start in 0..node_count {
+    pending.push(u32(start))
+    while pending.pop() is some(node) {
+      if not rest.nodes[node].can_be_peeled() { continue }
+
+      step = rest.peel(node)
+      if step.previous is some(link) { pending.push(link.neighbor) }
+      if step.next is some(link) { pending.push(link.neighbor) }
+      steps.push(step)
+    }
+  }
+
+  if rest.nodes.any(node => node.outgoing.count > 0) { return none }
+  Plan { steps, edge_count: edges.size }
+}
+
+pub fn Plan.cut(self, take surpluses: List<Whole>) -> Cut {
+  // This leaves each node with what it had gathered by the time that it was peeled.
+  for step in @steps {
+    if step.outlet(surpluses[step.node]) is some(link) {
+      surpluses[link.neighbor] = surpluses[link.neighbor].add(surpluses[step.node])
+    }
+  }
+
+  var is_upper = surpluses.map(surplus => surplus.sign() >= 0)
+  var flows = List.filled(@edge_count, Whole(0))
+  for step in reverse @steps {
+    if step.is_bypassed and step.previous is some(previous) and step.next is some(next) {
+      flows[next.edge] = copy flows[previous.edge]
+    }
+
+    if step.outlet(surpluses[step.node]) is some(link) {
+      is_upper[step.node] = is_upper[link.neighbor]
+      flows[link.edge] = flows[link.edge].add(surpluses[step.node].abs())
+    }
+  }
+
+  Cut { is_upper, flows }
+}
+
+// The indexes of some edges, combined by exclusive or. That's enough to name the last one left.
+data EdgeSet { count: u32 = 0, combined: u32 = 0 }
+
+fn EdgeSet.add(edit self, index: u32) {
+  @count += 1
+  @combined ^= index
+}
+
+fn EdgeSet.remove(edit self, index: u32) {
+  @count -= 1
+  @combined ^= index
+}
+
+fn EdgeSet.only(self) -> u32? {
+  if @count == 1 { @combined } else { none }
+}
+
+data Junction { incoming: EdgeSet = EdgeSet {}, outgoing: EdgeSet = EdgeSet {} }
+
+fn Junction.can_be_peeled(self) -> Bool { max(@incoming.count, @outgoing.count) == 1 }
+
+// What's left of a graph. Its nodes lead to each other just as they did in the whole graph.
+data Remainder { edges: List<Edge>, nodes: List<Junction> }
+
+fn Remainder.peel(edit self, node: u32) -> Step {
+  Junction { incoming, outgoing } = @nodes[node]
+  previous = incoming.only().map(edge => Link { edge, neighbor: u32(@detach(edge).from) })
+  next = outgoing.only().map(edge => Link { edge, neighbor: u32(@detach(edge).to) })
+  var step = Step { node, previous, next, is_bypassed: false }
+  if previous is some(from) and next is some(to) and not @has_detour(from.neighbor, to.neighbor) {
+    @edges[from.edge].to = to.neighbor
+    @attach(from.edge)
+    step.is_bypassed = true
+  }
+
+  step
+}
+
+// Whether the only edge out of one node meets the only edge into another. In a table, that's the
+// other way around the square whose corner was just peeled.
+fn Remainder.has_detour(self, from: u32, to: u32) -> Bool {
+  @nodes[from].outgoing.only() is some(first)
+    and @nodes[to].incoming.only() is some(second)
+    and @edges[first].to == @edges[second].from
+}
+
+// An edge from a node to itself, as a cycle shrinks to, says nothing and is left out.
+fn Remainder.attach(edit self, index: u32) {
+  edge = @edges[index]
+  if edge.from == edge.to { return }
+  @nodes[edge.from].outgoing.add(index)
+  @nodes[edge.to].incoming.add(index)
+}
+
+fn Remainder.detach(edit self, index: u32) -> Edge {
+  edge = @edges[index]
+  @nodes[edge.from].outgoing.remove(index)
+  @nodes[edge.to].incoming.remove(index)
+  edge
+}
