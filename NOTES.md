@@ -1,7 +1,7 @@
 # Notes
 
 ## Open questions
-**What should happen when rounding to a step would break a limit?** The ticket on steps doesn't mention limits. A price held at its floor of 1112 rounds to 1110 in steps of 5, which rules 1 and 8 forbid. For now the limit wins: that value is rounded the other way, to 1115, and the call fails if no multiples can meet the limits, as with a price fixed at 1112. The alternatives are to fail in both cases, or to let rounded values break limits.
+None.
 
 ## Rules that must always hold
 1. Every edge and every limit holds in the result, so nodes on a cycle get equal values.
@@ -18,6 +18,7 @@
 12. Every integer that's returned for a step is a multiple of it, and is less than one step from its node's exact fitted value.
 13. That integer is the exact value rounded once, in the way that was asked for, unless no multiples that satisfy the edges and limits could give the node that value.
 14. A step changes nothing in the fit itself.
+15. On a table, or a chain with or without redundant edges, neither a limit, nor the order of the edges, nor curves that cross turn a fit of seconds into one of minutes.
 
 ## Other rules
 Many fits have the least worst change, and the lesser changes aren't minimized. The fit that's returned doesn't depend on how the nodes and edges are numbered, and is chosen like this:

@@ -101,6 +101,14 @@ test "a price that's fixed between two multiples is refused" {
   })
 }
 
+test "a floor outranks rounding toward negative infinity" {
+  (mode, node) = (each(Mode.all), Node { value: 1100, floor: 1112 })
+  expect in_steps(mode, [node], [], 5, :floor).values == [1115]
+  expect in_steps(mode, [Node { ..node, ceiling: 1112 }], [], 5, :floor) fails :no_multiple_between(
+    _
+  )
+}
+
 type SmallStep = Int where 1 <= it <= 5
 
 test "without limits, the values agree with the model" (
