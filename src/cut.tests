@@ -1,10 +1,11 @@
 import random
 import ./implied { implied_edges }
-import /tests/shapes { part_of_table, scrambled, tree }
+import /tests/shapes { linked_lines, part_of_table, scrambled, tree }
 
 const node_count = 6
 
 type Index = Int where 0 <= it < node_count
+type Shape = tree | part_of_table | linked_lines
 
 fn has_node(set: Int, node: Int) -> Bool { ((set >> node) & 1) == 1 }
 
@@ -51,10 +52,10 @@ test "the upper side is the largest of the best sets that no edge leaves" (
 test "trees and parts of tables are peeled, and get the cut that a search finds" (seed: u64) {
   var rng = random.new(seed)
   (width, size) = (rng.between(1, 12), rng.between(1, 100))
-  pairs = if each(true, false) {
-    tree(size, edit rng)
-  } else {
-    part_of_table(size, width, edit rng)
+  pairs = match each(Shape.all) {
+    :tree => tree(size, edit rng)
+    :part_of_table => part_of_table(size, width, edit rng)
+    :linked_lines => linked_lines(size, width, edit rng)
   }
 
   edges = scrambled(size, pairs, edit rng)

@@ -11,6 +11,9 @@ import ./cut { Cut }
 import ./input { Edge }
 import ./whole { Whole }
 
+// This keeps peeling linear. Missing a longer detour can only make it get stuck.
+const longest_detour = 64
+
 // An edge as it's seen from one of its ends.
 data Link { edge: u32, neighbor: u32 }
 
@@ -117,12 +120,32 @@ fn Remainder.peel(edit self, node: u32) -> Step {
   step
 }
 
-// Whether the only edge out of one node meets the only edge into another. In a table, that's the
-// other way around the square whose corner was just peeled.
+// Whether one node still leads to another, by way of nodes that have no other way out or no other
+// way in. In a table, that's the other way around the square whose corner was just peeled, or
+// around several squares if the edges between them are missing.
 fn Remainder.has_detour(self, from: u32, to: u32) -> Bool {
-  @nodes[from].outgoing.only() is some(first)
-    and @nodes[to].incoming.only() is some(second)
-    and @edges[first].to == @edges[second].from
+  first = @only_successor(from) else return false
+  last = @only_predecessor(to) else return false
+  arrives(first, last, node => @only_successor(node))
+    or arrives(last, first, node => @only_predecessor(node))
+}
+
+fn arrives(start: Int, goal: Int, advance: fn(Int) -> Int?) -> Bool {
+  var node = start
+  for _ in 0..longest_detour {
+    if node == goal { return true }
+    node = advance(node) else return false
+  }
+
+  false
+}
+
+fn Remainder.only_successor(self, node: Int) -> Int? {
+  @nodes[node].outgoing.only().map(index => @edges[index].to)
+}
+
+fn Remainder.only_predecessor(self, node: Int) -> Int? {
+  @nodes[node].incoming.only().map(index => @edges[index].from)
 }
 
 // An edge from a node to itself, as a cycle shrinks to, says nothing and is left out.

@@ -91,6 +91,11 @@ fn fits_curves_that_cross() -> Bool {
     and fit.total_change() == Fraction(0)
 }
 
+fn fits_lines_with_missing_links() -> Bool {
+  edges = table_edges(100_000, 3).filter(edge => edge.to - edge.from == 3 or edge.to % 7 > 0)
+  is_quick_both_ways(five_waves(100_000), along_first(edges))
+}
+
 fn fits_a_shuffled_chain(seed: u64) -> Bool {
   var edges = redundant_chain(100_000, 8), rng = random.new(seed)
   rng.shuffle(edit edges)
@@ -162,6 +167,7 @@ fn main() -> u8 {
     ("two lines", fits_two_lines_in_either_order()),
     ("five lines", fits_five_lines()),
     ("curves that cross", fits_curves_that_cross()),
+    ("lines with missing links", fits_lines_with_missing_links()),
     ("a shuffled chain", [u64(1), 2, 3].all(seed => fits_a_shuffled_chain(seed))),
   ]
 

@@ -33,6 +33,13 @@ pub fn part_of_table(size: Int, width: Int, edit rng: random.Rng) -> List<(Int, 
   })
 }
 
+// The same, with only some of the edges between its lines.
+pub fn linked_lines(size: Int, width: Int, edit rng: random.Rng) -> List<(Int, Int)> {
+  odds = rng.between(1, 9)
+  part_of_table(size, width, edit rng)
+    .filter(((from, to)) => to - from == width or rng.below(10) < odds)
+}
+
 // Renumbers the nodes, shuffles the edges, and may turn them all around.
 pub fn scrambled(size: Int, pairs: [(Int, Int)], edit rng: random.Rng) -> List<Edge> {
   var numbers = List.filled_by(size, node => node)
