@@ -132,25 +132,42 @@ Each proof is about the calls that return, and takes the claims of Stet's `big` 
 - Which of the equally good fits `least_worst_change` picks, so also that a node which conflicts with nothing keeps its value. That's compared with a slow model of the rules in NOTES.md, on graphs of 6 nodes.
 - That every fitted value is within an Int's range, and still meets its limits when `to_int` rounds it.
 - That `to_float` gives the nearest float, and how a Fraction and a failure print.
-- How long a call takes. test/patterns.stet limits that for `least_squares`, for four patterns of values on long, thin graphs of 80,000 nodes, or 30,000 with limits. Other values on such graphs can take minutes, as [Speed](#speed) says.
+- How long a call takes. For `least_squares`, test/tables.stet limits that on tables and chains of 100,000 to 400,000 nodes, with many curves, limits and orders of edges. test/patterns.stet does so on long, thin graphs of 80,000 nodes, or 30,000 with limits. Some other graphs can take minutes, as [Speed](#speed) says.
 
 ## Speed
 
-These are the ranges over the shapes in test/large.stet, such as chains, trees and grids, on one core and with the checks included. Grids and random graphs of pure noise are the slowest of them.
+All times are on one core, with the checks included. These are the ranges over the graphs in test/large.stet, where the random ones have three edges for each node.
 
-| Nodes | `least_squares` | `least_worst_change` |
+| Nodes | `least_squares` on chains, trees and tables | `least_squares` on random graphs | `least_worst_change` |
+|-|-|-|-|
+| 100,000 | 0.05 to 0.4 s | 0.3 to 1.5 s | 0.1 to 0.3 s |
+| 100,000, with limits | 0.05 to 0.6 s | 0.2 to 3 s | 0.1 to 0.4 s |
+| 1,000,000 | 0.7 to 4.5 s | 3 to 29 s | 0.8 to 8 s |
+| 1,000,000, with limits | 0.6 to 8 s | 2 to 71 s | 1 to 7 s |
+
+A table has rows and columns, and each node must not exceed the next in its row or the next in its column. On a table, a tree or a chain, each of the cuts that `least_squares` makes takes linear time, whatever the values, the limits and the order of the nodes and edges. A chain may have any redundant edges. A table of 8,000 rows and 50 columns with falling values takes 0.4 s, or 0.7 s with one node fixed. The slowest table of 400,000 nodes that's known takes 3.3 s, with shuffled edges, and values and weights that span twelve orders of magnitude.
+
+**On other graphs, `least_squares` can take quadratic time,** and a limit or another order of the edges can make it far faster or slower. The slowest inputs that are known are long, narrow grids in three dimensions. These have n = 200,000 nodes, numbered layer by layer from i = 0, and weights of 1:
+
+| Grid | Values | Edges | Limits | Time |
+|-|-|-|-|-|
+| 2 × 2 × 50,000 | n - i + (i² mod 101) | Node by node | None | 0.9 s |
+| 2 × 2 × 50,000 | The same | One direction at a time, the long one first | None | 160 s |
+| 5 × 5 × 8,000 | The same | The same | None | 80 s |
+| 5 × 5 × 8,000 | The same | The same | Node 100,000 fixed at its value | 150 s |
+| 2 × 2 × 50,000 | i if 3 divides it, or else n - i | Node by node | None | 120 s |
+
+A table can be slow too, if it lacks edges in both its rows and its columns, or has extra ones other than repeats and diagonals.
+
+A step adds about 0.02 s for 100,000 nodes, or up to 0.1 s with limits, and ten times that for a million. Values and weights that both use all 64 bits take up to six times as long. A million nodes with three million edges need about 650 MB with limits, and 500 MB without.
+
+`total_change()` usually adds little. But after `least_worst_change`, many separate conflicts with large, unrelated weights give it millions of digits, and it takes quadratic time. Take 333,333 separate chains of three, with values drawn from 2001 to 3000, 1001 to 2000 and 1 to 1000:
+
+| Random weights up to | The fit | Working out and printing its total change |
 |-|-|-|
-| 100,000 | 0.02 to 1 s | 0.03 to 0.14 s |
-| 100,000, with limits | 0.02 to 1.3 s | 0.03 to 0.15 s |
-| 1,000,000 | 0.3 to 25 s | 0.4 to 3.6 s |
-| 1,000,000, with limits | 0.2 to 36 s | 0.5 to 4.7 s |
+| 100 | 1.5 s | 0.2 s |
+| 10^6 | 1.7 s | 10 s |
+| 10^9 | 2 s | 45 s |
+| 2^63 - 1 | 6 s | 250 s |
 
-Limits can make one graph's `least_squares` faster or slower. The most that they're known to slow it is about nine times, where they break one large pool into many.
-
-A step typically adds 0.01 s for 100,000 nodes, or 0.01 to 0.03 s with limits. At a million nodes, it added at most a third to the time of `least_worst_change`.
-
-Values and weights that both use all 64 bits take up to six times as long. A million nodes with three million edges need about 850 MB with limits, and less without.
-
-Those aren't bounds, and `least_squares` can take quadratic time. The slowest inputs that are known are narrow grids. One that's two nodes wide, with ordinary values that fall along one side and rise along the other, takes about 40 s for 100,000 nodes and three minutes for 200,000 (see REVIEWS.md). One that's three nodes wide, whose values and weights span ten or more orders of magnitude, takes 9 s and 50 s.
-
-`total_change()` usually adds little. But after `least_worst_change`, many separate conflicts with large, unrelated weights give it a very long denominator, and it takes quadratic time. With 64-bit weights, that was 0.1 s for 100,000 nodes and about 9 s for 1,000,000.
+A machine that's about twice as fast took 21 s and 110 s in all for the last two.

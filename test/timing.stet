@@ -3,7 +3,7 @@
 import isotonic { Edge, Fit, Node }
 import tasks
 
-// This is about ten times what any of their fits should take.
+// Each of their fits should take well under a second.
 const time_limit = 5s
 
 // Returns the fit by squared error, or none if it took too long or panicked.
