@@ -28,7 +28,7 @@ demo/main.stet mends a price list in both modes, with and without limits, and pr
 
 In both, no node can be brought nearer to its own value without breaking an edge or a limit, or moving another node further.
 
-A value is any Int, and a weight is any positive Int, which is 1 if you leave it out. Edges name nodes by index, and may form cycles. A call fails with `:weight_not_positive(node)` or `:edge_out_of_range(edge)`, with `:too_large` beyond 2^30 nodes or edges, or with `:limits_clash(clash)`, which is described below. Otherwise it returns a `Fit`:
+A value is any Int, and a weight is any positive Int, which is 1 if you leave it out. Edges name nodes by index, and may form cycles. A call either [fails](#failures) or returns a `Fit`:
 
 | Field | What it holds |
 |-|-|
@@ -85,13 +85,22 @@ The step is any positive Int. Multiples are counted from 0, and may be negative.
 
 The rounded values satisfy every edge and limit. **A limit outranks the way of rounding:** a value is rounded the other way if it would otherwise fall below a floor that reaches it, or rise above the ceiling of a node that it leads to. So in steps of 5, a price that's held at its floor of 1112 becomes 1115 and never 1110. Limits that are multiples of the step never have this effect.
 
-The failures above come first. After them, a call can fail with a `StepProblem`, which you catch as in `catch StepProblem.rounded_out_of_range(node) { … }`:
+## Failures
 
-| Failure | When |
-|-|-|
-| `step_not_positive` | The step is 0 or less, even if there are no nodes |
-| `rounded_out_of_range(node)` | A rounded value won't fit in an Int. It names the first such node |
-| `no_multiple_between(clash)` | A floor reaches a ceiling, and no multiple is within both, as with a price fixed at 1112 in steps of 5. The `Clash` is the one that you'd get by moving every limit inward to a multiple, but it holds the nodes' own limits |
+If several things are wrong, a call fails with the first of these that applies. The first four are cases of `Problem`. The rest are cases of `StepProblem`, which only a call with a step can give.
+
+| Order | Failure | When |
+|-|-|-|
+| 1 | `too_large` | There are more than 2^30 nodes or edges. |
+| 2 | `weight_not_positive(node)` | A weight is 0 or less. |
+| 3 | `edge_out_of_range(edge)` | An edge names a node that doesn't exist. |
+| 4 | `limits_clash(clash)` | A floor is above a ceiling that it reaches. |
+| 5 | `step_not_positive` | The step is 0 or less, even if there are no nodes. |
+| 6 | `rounded_out_of_range(node)` | A value won't fit in an Int when it's rounded as you asked. |
+| 7 | `no_multiple_between(clash)` | A floor reaches a ceiling, and no multiple is within both, as with a price fixed at 1112 in steps of 5. |
+| 8 | `rounded_out_of_range(node)` | A value won't fit in an Int once a limit has turned it the other way. |
+
+A failure that names a node or an edge names the first one that's at fault. The `Clash` in `no_multiple_between` is the one that you'd get by moving every limit inward to a multiple, but it holds the nodes' own limits. You catch a `StepProblem` by its full name, as in `catch StepProblem.rounded_out_of_range(node) { … }`.
 
 ## How sure you can be
 
