@@ -12,6 +12,14 @@ test "a block lists its nodes and the edges that bind them" {
   ]
 }
 
+test "a block lists a repeated edge and a loop too" {
+  edges = arrows([(0, 1), (0, 2), (1, 3), (2, 3), (0, 3), (0, 1), (2, 2)])
+  expect least_squares(unweighted([9, 1, 8, 4]), edges).blocks == [
+    Block { value: Fraction(5), nodes: [0, 1], edges: [0, 5] },
+    Block { value: Fraction(6), nodes: [2, 3], edges: [3, 6] },
+  ]
+}
+
 test "equal values share a block only if edges join them" {
   expect least_squares(unweighted([5, 5, 5]), arrows([(2, 0)])).block_of == [0, 1, 0]
 }

@@ -49,6 +49,30 @@ test "a ceiling frees the nodes that clipping would leave pooled too high" {
   ]
 }
 
+// A cube can't be peeled, so it's cut by push-relabel.
+const cube_nodes = unweighted([7, 1, 9, 2, 3, 12, 4, 10])
+
+const cube_edges = arrows([(0, 1), (0, 2), (0, 4), (1, 3), (1, 5), (2, 3)])
+  + arrows([(2, 6), (3, 7), (4, 5), (4, 6), (5, 7), (6, 7)])
+
+test "a cube is split at its means" {
+  fit = least_squares(cube_nodes, cube_edges)
+  expect shown(fit) == "11/3 11/3 5 5 11/3 11 5 11"
+  expect fit.blocks.map(block => block.edges) == [[0, 2], [5, 6], [10]]
+}
+
+test "a cube is split at its limits" {
+  var nodes = copy cube_nodes
+  nodes[4].floor = 6
+  nodes[7].ceiling = 9
+  fit = least_squares(nodes, cube_edges)
+  expect shown(fit) == "4 4 11/2 11/2 6 9 6 9"
+  expect fit.blocks.flat_map(block => block.at_floor) == [4]
+  expect fit.blocks.flat_map(block => block.at_ceiling) == [7]
+  expect fit.block_changes == [0, 0, 5, -4].map(n => Fraction(n))
+  expect fit.total_change() == Fraction(1) and fit.worst_change == Fraction(7, 2)
+}
+
 test "bad input is refused" {
   expect least_squares(weighted([(1, 0)]), []) fails :weight_not_positive(0)
   expect least_squares(unweighted([1]), chain(2)) fails :edge_out_of_range(0)

@@ -21,6 +21,15 @@ test "a floor holds up its whole block" {
   expect fit.worst_change == Fraction(4) and fit.total_change() == Fraction(2)
 }
 
+test "a chain can have blocks at a floor, at their mean and at a ceiling" {
+  var nodes = unweighted([4, 0, 9, 6, 20, 16])
+  nodes[0].floor = 3
+  nodes[5].ceiling = 15
+  fit = each(Mode.all).fit(nodes, chain(6))
+  expect shown(fit) == "3 3 15/2 15/2 15 15"
+  expect fit.block_changes == [2, 0, -6].map(n => Fraction(n)) and fit.worst_change == Fraction(5)
+}
+
 test "a fixed node fixes its cycle" {
   nodes = weighted([(1, 1), (5, 3)]) + [Node { value: 9, floor: 4, ceiling: 4 }]
   fit = each(Mode.all).fit(nodes, arrows([(0, 1), (1, 2), (2, 0)]))
@@ -68,6 +77,17 @@ test "limits that can't be met are refused, after any other fault" {
 
   nodes[3].weight = 0
   expect mode.fit(nodes, edges) fails :weight_not_positive(3)
+}
+
+test "a clash is found by way of a cycle" {
+  nodes = [Node { value: 0, ceiling: 4 }, Node { value: 0, floor: 5 }, Node { value: 0 }]
+  _ = each(Mode.all).fit(nodes, arrows([(0, 1), (1, 2), (2, 0)])) catch problem {
+    expect "{problem}" == "node 1's floor of 5 is above node 0's ceiling of 4"
+    expect problem is :limits_clash(clash) and clash.path == [1, 2]
+    return
+  }
+
+  panic("the limits were accepted")
 }
 
 test "the furthest limits are exact" {

@@ -89,6 +89,13 @@ test "a price that's held at its cost isn't rounded below it" {
   expect stepped.values == [1115, 1115, 1110]
 }
 
+test "a ceiling outranks rounding toward 0, for the nodes that it holds down" {
+  nodes = [Node { value: -8 }, Node { value: -14, ceiling: -11 }, Node { value: -11 }]
+  stepped = in_steps(each(Mode.all), nodes, chain(2), 5, :down)
+  expect shown(stepped.exact) == "-11 -11 -11"
+  expect stepped.values == [-15, -15, -10]
+}
+
 test "a price that's fixed between two multiples is refused" {
   (mode, nodes) = (each(Mode.all), [Node { value: 1100, floor: 1112, ceiling: 1112 }])
   expect in_steps(mode, nodes, [], 2, :half_even).values == [1112]

@@ -1,6 +1,6 @@
 import isotonic { Fraction, least_squares, least_worst_change }
 import random
-import ./helpers { chain, shown, unweighted, weighted }
+import ./helpers { arrows, chain, shown, unweighted, weighted }
 import ./larger { random_edges, random_nodes }
 import ./model { Ratio }
 
@@ -10,6 +10,16 @@ test "the total change is the new weighted total minus the old" {
   expect fit.block_changes == [Fraction(3, 2), Fraction(0), Fraction(-5)]
   expect fit.total_change() == Fraction(-7, 2)
   expect least_worst_change([], []).total_change() == Fraction(0)
+}
+
+test "two fits with the same worst change can have different totals" {
+  nodes = weighted([(1000, 100), (990, 1), (10000, 1), (0, 1)])
+  edges = arrows([(0, 1), (0, 3), (2, 3)])
+  (by_worst, by_squares) = (least_worst_change(nodes, edges), least_squares(nodes, edges))
+  expect shown(by_worst) == "990 990 5000 5000" and by_worst.total_change() == Fraction(-1000)
+  expect shown(by_squares) == "100990/101 100990/101 5000 5000"
+  expect by_squares.total_change() == Fraction(0)
+  expect by_worst.worst_change == Fraction(5000) and by_squares.worst_change == Fraction(5000)
 }
 
 test "the total change agrees with adding up the nodes one by one" (seed: u64) {
