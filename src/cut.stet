@@ -9,6 +9,7 @@
 // method of its own.
 
 import ./input { Edge }
+import ./part { Part }
 import ./peel
 import ./whole { Whole }
 
@@ -49,11 +50,10 @@ type Flow {
   patience: Int = 0,
 }
 
-// `is_implied` may flag any edges that the rest imply.
-pub fn minimum_cut(take surpluses: List<Whole>, edges: [Edge], is_implied: [Bool]) -> Cut {
+pub fn minimum_cut(take surpluses: List<Whole>, part: Part) -> Cut {
   // A graph that only peels in part is searched whole, since starting from what peeling has
   // gathered can make the search far slower.
-  plan = peel.plan(surpluses.size, edges, is_implied) else return searched_cut(surpluses, edges)
+  plan = peel.plan(part) else return searched_cut(surpluses, part.edges)
   plan.cut(surpluses)
 }
 

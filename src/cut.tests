@@ -1,5 +1,4 @@
 import random
-import ./implied { implied_edges }
 import /tests/shapes { linked_lines, part_of_table, scrambled, tree }
 
 const node_count = 6
@@ -41,7 +40,7 @@ test "the upper side is the largest of the best sets that no edge leaves" (
 
   (wholes, edges) = (surpluses.map(n => Whole(n)), pairs.map(((from, to)) => Edge { from, to }))
   for cut in [
-    minimum_cut(wholes, edges, implied_edges(node_count, edges)),
+    minimum_cut(wholes, Part.of_all(node_count, edges).with_implied_edges_flagged()),
     searched_cut(wholes, edges),
   ] {
     expect cut.is_upper == List.filled_by(node_count, node => has_node(best.1, node))
@@ -62,7 +61,7 @@ test "trees and parts of tables are peeled, and get the cut that a search finds"
   spread = each(1, 1000)
   surpluses = List.filled_by(size, _ => Whole(rng.between(-spread, spread)))
 
-  plan = peel.plan(size, edges, List.filled(edges.size, false)) else panic("peeling got stuck")
+  plan = peel.plan(Part.of_all(size, edges)) else panic("peeling got stuck")
   cut = plan.cut(surpluses)
   expect cut.is_upper == searched_cut(surpluses, edges).is_upper
   expect_settled(cut, surpluses, edges)

@@ -62,8 +62,6 @@ pub fn solve(nodes: [Node], edges: [Edge]) -> Solution {
   var worst = Fraction(0), path = List<Int>()
   groups = Part.of_all(nodes.size, edges).split(edge => peaks[edge.from] > troughs[edge.to])
   for group in groups {
-    if group.edges.is_empty() { continue }
-
     members = group.node_ids.map(id => nodes[id])
     downward = Reach.downward(members.size, group.edges)
     upward = Reach.upward(members.size, group.edges)
@@ -71,7 +69,7 @@ pub fn solve(nodes: [Node], edges: [Edge]) -> Solution {
     if conflict.cost.compare(worst) > 0 {
       worst = conflict.cost
       path = shortest_path(members.size, group.edges, conflict.from, conflict.to)
-        .map(index => group.edge_ids[index])
+        .map(index => Int(group.tags[index].id))
     }
 
     (lows, highs) = (shifted(members, conflict.cost, -1), shifted(members, conflict.cost, 1))

@@ -1,26 +1,47 @@
 // A part of the caller's graph, numbered from 0 so that it can be worked on by itself.
 
 import graph
+import ./implied { implied_edges }
 import ./input { Edge, are_in_range }
 
 pub data Part {
-  // The caller's index for each of the part's nodes and edges, in ascending order.
-  node_ids: List<Int>,
-  edge_ids: List<Int>,
-  // These name their ends by position in node_ids.
-  edges: List<Edge>,
+  // The caller's index for each of the part's nodes, in ascending order.
+  node_ids: List<Int> = [],
+  // These name their ends by position in node_ids. They're in the caller's order, and each has a
+  // tag.
+  edges: List<Edge> = [],
+  tags: List<EdgeTag> = [],
+}
+
+pub data EdgeTag {
+  // The caller's index for the edge.
+  id: u32,
+  // Whether it's known to say nothing that the unflagged edges don't.
+  is_implied: Bool = false,
 }
 
 pub fn Part.of_all(node_count: Size, edges: [Edge]) -> Part {
   Part {
     node_ids: List.filled_by(node_count, id => id),
-    edge_ids: List.filled_by(edges.size, id => id),
     edges: copy edges,
+    tags: List.filled_by(edges.size, id => EdgeTag { id: u32(id) }),
   }
 }
 
+// The flags stay true of any piece that holds every path between its nodes, as the sides of a cut
+// do, so they only have to be found once.
+pub fn Part.with_implied_edges_flagged(take self) -> Part {
+  for at, is_implied in implied_edges(@node_ids.size, @edges) { @tags[at].is_implied = is_implied }
+  self
+}
+
+// The same part, with every edge turned around.
+pub fn Part.reversed(self) -> Part {
+  Part { ..self, edges: @edges.map(edge => Edge { from: edge.to, to: edge.from }) }
+}
+
 // Drops the edges that don't pass `should_keep`, and returns the connected pieces that are left, in
-// the order of their first nodes.
+// the order of their first nodes. A piece with no edges has nothing to fit, so it's left out.
 pub fn Part.split(self, should_keep: fn(Edge) -> Bool) -> List<Part> {
   var kept = List<Int>()
   for index, edge in @edges {
@@ -30,7 +51,7 @@ pub fn Part.split(self, should_keep: fn(Edge) -> Bool) -> List<Part> {
   piece_of = number_pieces(@node_ids.size, @edges, kept)
   var pieces = List<Part>(), position_of = List<Int>()
   for node, number in piece_of {
-    if number == pieces.size { pieces.push(Part { node_ids: [], edge_ids: [], edges: [] }) }
+    if number == pieces.size { pieces.push(Part {}) }
     edit piece = pieces[number]
     position_of.push(piece.node_ids.size)
     piece.node_ids.push(@node_ids[node])
@@ -39,10 +60,11 @@ pub fn Part.split(self, should_keep: fn(Edge) -> Bool) -> List<Part> {
   for index in kept {
     edge = @edges[index]
     edit piece = pieces[piece_of[edge.from]]
-    piece.edge_ids.push(@edge_ids[index])
     piece.edges.push(Edge { from: position_of[edge.from], to: position_of[edge.to] })
+    piece.tags.push(@tags[index])
   }
 
+  pieces.retain(piece => not piece.edges.is_empty())
   pieces
 }
 

@@ -9,6 +9,7 @@
 
 import ./cut { Cut }
 import ./input { Edge }
+import ./part { Part }
 import ./whole { Whole }
 
 // This keeps peeling linear. Missing a longer detour can only make it get stuck.
@@ -35,10 +36,11 @@ fn Step.outlet(self, surplus: Whole) -> Link? {
 pub type Plan { steps: List<Step>, edge_count: Size }
 
 // Returns none if peeling gets stuck. It leaves out the edges that are implied by the others.
-pub fn plan(node_count: Size, edges: [Edge], is_implied: [Bool]) -> Plan? {
-  var rest = Remainder { edges: copy edges, nodes: List.filled(node_count, Junction {}) }
-  for index in 0..edges.size {
-    if not is_implied[index] { rest.attach(u32(index)) }
+pub fn plan(part: Part) -> Plan? {
+  node_count = part.node_ids.size
+  var rest = Remainder { edges: part.edges, nodes: List.filled(node_count, Junction {}) }
+  for index, tag in part.tags {
+    if not tag.is_implied { rest.attach(u32(index)) }
   }
 
   var steps = List<Step>(), pending = List<u32>()
@@ -55,7 +57,7 @@ pub fn plan(node_count: Size, edges: [Edge], is_implied: [Bool]) -> Plan? {
   }
 
   if rest.nodes.any(node => node.outgoing.count > 0) { return none }
-  Plan { steps, edge_count: edges.size }
+  Plan { steps, edge_count: part.edges.size }
 }
 
 pub fn Plan.cut(self, take surpluses: List<Whole>) -> Cut {

@@ -9,7 +9,6 @@
 
 import ./cut { minimum_cut }
 import ./fraction { Fraction }
-import ./implied { implied_edges }
 import ./input { Edge, Node, nearest_allowed, pull }
 import ./part { Part }
 import ./whole { Whole }
@@ -41,24 +40,22 @@ pub fn solve(nodes: [Node], edges: [Edge]) -> Solution {
     supports: List.filled(edges.size, Whole(0)),
   }
 
-  // A part holds every path between its nodes, so these edges are implied in each part too.
-  is_implied_by_id = implied_edges(nodes.size, edges)
-
   // This list stands in for the recursion, whose depth would depend on the input.
   var pending = List<Task>()
-  add_tasks(edit pending, Part.of_all(nodes.size, edges).split(_ => true), Span {})
+  add_tasks(
+    edit pending,
+    Part.of_all(nodes.size, edges).with_implied_edges_flagged().split(_ => true),
+    Span {},
+  )
   while pending.pop() is some(Task { part, span }) {
     ids = part.node_ids
     if part.edges.all(edge => nearest[ids[edge.from]] <= nearest[ids[edge.to]]) { continue }
 
     members = ids.map(id => nodes[id])
-    is_implied = part.edge_ids.map(id => is_implied_by_id[id])
     mean = weighted_mean(members)
     if middle_obstacle(members, mean, span) is some(level) {
-      sides = solution.settle_at(level, part, members, is_implied)
+      sides = solution.settle_at(level, part, members)
       for piece in take part.split(edge => sides[edge.from] == sides[edge.to]) {
-        if piece.edges.is_empty() { continue }
-
         side = sides[ids.partition_point(id => id < piece.node_ids[0])]
         rest = if side < 0 { Span { ..span, below: level } } else { Span { ..span, above: level } }
         if side != 0 { pending.push(Task { part: piece, span: rest }) }
@@ -67,7 +64,7 @@ pub fn solve(nodes: [Node], edges: [Edge]) -> Solution {
       continue
     }
 
-    cut = minimum_cut(members.map(node => pull(node, mean)), part.edges, is_implied)
+    cut = minimum_cut(members.map(node => pull(node, mean)), part)
     if cut.is_upper.has(false) {
       add_tasks(
         edit pending,
@@ -76,9 +73,9 @@ pub fn solve(nodes: [Node], edges: [Edge]) -> Solution {
       )
     } else {
       for id in ids { solution.values[id] = mean }
-      for index, id in part.edge_ids {
-        solution.supports[id] = cut.flows[index]
-        if edit solution.restraints is some(flows) { flows[id] = cut.flows[index] }
+      for index, tag in part.tags {
+        solution.supports[tag.id] = cut.flows[index]
+        if edit solution.restraints is some(flows) { flows[tag.id] = cut.flows[index] }
       }
     }
   }
@@ -87,9 +84,7 @@ pub fn solve(nodes: [Node], edges: [Edge]) -> Solution {
 }
 
 fn add_tasks(edit pending: List<Task>, take parts: List<Part>, span: Span) {
-  for part in take parts {
-    if not part.edges.is_empty() { pending.push(Task { part, span }) }
-  }
+  for part in take parts { pending.push(Task { part, span }) }
 }
 
 // The median of the limits that are in the way of the mean. A split there leaves each side with at
@@ -112,13 +107,7 @@ fn middle_obstacle(nodes: [Node], mean: Fraction, span: Span) -> Int? {
 
 // Settles the members of a part that belong at this level. Returns -1, 0 or 1 for each member, as
 // it belongs below, at or above the level.
-fn Solution.settle_at(
-  edit self,
-  level: Int,
-  part: Part,
-  members: [Node],
-  is_implied: [Bool],
-) -> List<Int> {
+fn Solution.settle_at(edit self, level: Int, part: Part, members: [Node]) -> List<Int> {
   value = Fraction(level)
 
   // A floor that holds a node up holds up all that it leads to, so none of those has a shortage.
@@ -129,8 +118,7 @@ fn Solution.settle_at(
       if node.ceiling is some(ceiling) and ceiling < level { return Whole(-1) }
       pull(node, value)
     }),
-    part.edges,
-    is_implied,
+    part,
   )
 
   // This is the same cut, upside down. It needn't look again at the nodes that belong lower.
@@ -141,8 +129,7 @@ fn Solution.settle_at(
       if node.floor is some(floor) and floor > level { return Whole(-1) }
       Whole(0).sub(pull(node, value))
     }),
-    part.edges.map(edge => Edge { from: edge.to, to: edge.from }),
-    is_implied,
+    part.reversed(),
   )
 
   sides = List.filled_by(members.size, at => Int(at_least.is_upper[at]) - Int(at_most.is_upper[at]))
@@ -153,8 +140,8 @@ fn Solution.settle_at(
   var restraints = @restraints.take() else copy @supports
   for at, edge in part.edges {
     if sides[edge.from] == 0 and sides[edge.to] == 0 {
-      @supports[part.edge_ids[at]] = at_least.flows[at]
-      restraints[part.edge_ids[at]] = at_most.flows[at]
+      @supports[part.tags[at].id] = at_least.flows[at]
+      restraints[part.tags[at].id] = at_most.flows[at]
     }
   }
 
