@@ -35,6 +35,9 @@ pub fn Part.with_implied_edges_flagged(take self) -> Part {
   self
 }
 
+// Where one of the part's nodes is in node_ids. They ascend, so a binary search finds it.
+pub fn Part.position_of(self, id: Int) -> Int { @node_ids.partition_point(other => other < id) }
+
 // The same part, with every edge turned around.
 pub fn Part.reversed(self) -> Part {
   Part { ..self, edges: @edges.map(edge => Edge { from: edge.to, to: edge.from }) }
@@ -49,18 +52,18 @@ pub fn Part.split(self, should_keep: fn(Edge) -> Bool) -> List<Part> {
   }
 
   piece_of = number_pieces(@node_ids.size, @edges, kept)
-  var pieces = List<Part>(), position_of = List<Int>()
+  var pieces = List<Part>(), positions = List<Int>()
   for node, number in piece_of {
     if number == pieces.size { pieces.push(Part {}) }
     edit piece = pieces[number]
-    position_of.push(piece.node_ids.size)
+    positions.push(piece.node_ids.size)
     piece.node_ids.push(@node_ids[node])
   }
 
   for index in kept {
     edge = @edges[index]
     edit piece = pieces[piece_of[edge.from]]
-    piece.edges.push(Edge { from: position_of[edge.from], to: position_of[edge.to] })
+    piece.edges.push(Edge { from: positions[edge.from], to: positions[edge.to] })
     piece.tags.push(@tags[index])
   }
 

@@ -4,6 +4,7 @@ test "a piece of a piece still knows the caller's indexes" {
     Part.of_all(6, pairs.map(((from, to)) => Edge { from, to })).split(edge => edge.from != 3)
   expect pieces.map(piece => piece.node_ids) == [[0, 3], [1, 2, 4]]
   expect pieces.map(piece => piece.tags.map(tag => Int(tag.id))) == [[1], [0, 2, 3]]
+  expect [1, 2, 4].map(id => pieces[1].position_of(id)) == [0, 1, 2]
 
   expect pieces[1].split(edge => edge == Edge { from: 1, to: 2 })
     == [Part { node_ids: [2, 4], edges: [Edge { from: 0, to: 1 }], tags: [EdgeTag { id: 3 }] }]

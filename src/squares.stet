@@ -7,7 +7,7 @@
 // If limits are in the way of the mean, the part is split at one of those instead. Two cuts find
 // the nodes that belong below it and above it, and the rest stay right at it.
 
-import ./cut { minimum_cut }
+import ./cut { Cut, minimum_cut }
 import ./fraction { Fraction }
 import ./input { Edge, Node, nearest_allowed, pull }
 import ./part { Part }
@@ -42,49 +42,125 @@ pub fn solve(nodes: [Node], edges: [Edge]) -> Solution {
 
   // This list stands in for the recursion, whose depth would depend on the input.
   var pending = List<Task>()
-  add_tasks(
-    edit pending,
-    Part.of_all(nodes.size, edges).with_implied_edges_flagged().split(_ => true),
-    Span {},
-  )
-  while pending.pop() is some(Task { part, span }) {
-    ids = part.node_ids
-    if part.edges.all(edge => nearest[ids[edge.from]] <= nearest[ids[edge.to]]) { continue }
+  pieces = Part.of_all(nodes.size, edges).with_implied_edges_flagged().split(_ => true)
+  add_tasks(edit pending, pieces, _ => Span {})
+  while pending.pop() is some(task) {
+    ids = task.part.node_ids
+    if task.part.edges.all(edge => nearest[ids[edge.from]] <= nearest[ids[edge.to]]) { continue }
 
     members = ids.map(id => nodes[id])
     mean = weighted_mean(members)
-    if middle_obstacle(members, mean, span) is some(level) {
-      sides = solution.settle_at(level, part, members)
-      for piece in take part.split(edge => sides[edge.from] == sides[edge.to]) {
-        side = sides[ids.partition_point(id => id < piece.node_ids[0])]
-        rest = if side < 0 { Span { ..span, below: level } } else { Span { ..span, above: level } }
-        if side != 0 { pending.push(Task { part: piece, span: rest }) }
-      }
-
-      continue
-    }
-
-    cut = minimum_cut(members.map(node => pull(node, mean)), part)
-    if cut.is_upper.has(false) {
-      add_tasks(
-        edit pending,
-        part.split(edge => cut.is_upper[edge.from] == cut.is_upper[edge.to]),
-        span,
-      )
+    if middle_obstacle(members, mean, task.span) is some(level) {
+      solution.split_at_limit(task, members, level, edit pending)
     } else {
-      for id in ids { solution.values[id] = mean }
-      for index, tag in part.tags {
-        solution.supports[tag.id] = cut.flows[index]
-        if edit solution.restraints is some(flows) { flows[tag.id] = cut.flows[index] }
-      }
+      solution.split_at_mean(task, members, mean, edit pending)
     }
   }
 
   solution
 }
 
-fn add_tasks(edit pending: List<Task>, take parts: List<Part>, span: Span) {
-  for part in take parts { pending.push(Task { part, span }) }
+fn add_tasks(edit pending: List<Task>, take pieces: List<Part>, span_of: fn(Part) -> Span) {
+  for piece in take pieces { pending.push(Task { span: span_of(piece), part: piece }) }
+}
+
+// Settles the whole part at its mean, or else leaves each side of the cut to be fitted.
+fn Solution.split_at_mean(
+  edit self,
+  task: Task,
+  members: [Node],
+  mean: Fraction,
+  edit pending: List<Task>,
+) {
+  Task { part, span } = task
+  cut = minimum_cut(members.map(node => pull(node, mean)), part)
+  if cut.is_upper.has(false) {
+    pieces = part.split(edge => cut.is_upper[edge.from] == cut.is_upper[edge.to])
+    add_tasks(edit pending, pieces, _ => span)
+    return
+  }
+
+  for id in part.node_ids { @values[id] = mean }
+  for at, tag in part.tags {
+    @supports[tag.id] = cut.flows[at]
+    if edit @restraints is some(flows) { flows[tag.id] = cut.flows[at] }
+  }
+}
+
+// Where a node belongs, compared with a level.
+type Placement = below | at_level | above
+
+// Settles the members that belong at this level, and leaves those below and above it to be fitted.
+fn Solution.split_at_limit(
+  edit self,
+  task: Task,
+  members: [Node],
+  level: Int,
+  edit pending: List<Task>,
+) {
+  Task { part, span } = task
+  at_least = cut_at_least(level, part, members)
+  at_most = cut_at_most(level, part, members, at_least)
+  placements = List.filled_by(members.size, at => {
+    if not at_least.is_upper[at] { return Placement.below }
+    if at_most.is_upper[at] { :at_level } else { :above }
+  })
+
+  value = Fraction(level)
+  for at, id in part.node_ids {
+    if placements[at] is :at_level { @values[id] = value }
+  }
+
+  var restraints = @restraints.take() else copy @supports
+  for at, edge in part.edges {
+    if placements[edge.from] is :at_level and placements[edge.to] is :at_level {
+      @supports[part.tags[at].id] = at_least.flows[at]
+      restraints[part.tags[at].id] = at_most.flows[at]
+    }
+  }
+
+  @restraints = restraints
+
+  // A piece's nodes all have the same placement, so its first node can speak for it.
+  pieces = part.split(edge => {
+    placements[edge.from] == placements[edge.to] and placements[edge.from] is not :at_level
+  })
+
+  add_tasks(edit pending, pieces, piece => {
+    is_below = placements[part.position_of(piece.node_ids[0])] is :below
+    if is_below { Span { ..span, below: level } } else { Span { ..span, above: level } }
+  })
+}
+
+// The upper side of this cut is the members that belong at or above the level.
+//
+// A limit has to outweigh any pull, but that takes no large number, since limits are tightened. A
+// floor that holds a node up also holds up all that it leads to, so none of those has a shortage to
+// drag it down. A ceiling that holds a node down also holds down all that lead to it, so none of
+// those has a surplus to send it. Then even a shortage of 1 is never filled, and keeps it below.
+fn cut_at_least(level: Int, part: Part, members: [Node]) -> Cut {
+  value = Fraction(level)
+  surpluses = members.map(node => {
+    if node.floor is some(floor) and floor >= level { return Whole(0) }
+    if node.ceiling is some(ceiling) and ceiling < level { return Whole(-1) }
+    pull(node, value)
+  })
+
+  minimum_cut(surpluses, part)
+}
+
+// The same cut upside down, so its upper side is the members that belong at or below the level. It
+// needn't weigh again the ones that `at_least` has put below.
+fn cut_at_most(level: Int, part: Part, members: [Node], at_least: Cut) -> Cut {
+  value = Fraction(level)
+  surpluses = List.filled_by(members.size, at => {
+    node = members[at]
+    if not at_least.is_upper[at] or node.ceiling == level { return Whole(0) }
+    if node.floor is some(floor) and floor > level { return Whole(-1) }
+    Whole(0).sub(pull(node, value))
+  })
+
+  minimum_cut(surpluses, part.reversed())
 }
 
 // The median of the limits that are in the way of the mean. A split there leaves each side with at
@@ -103,50 +179,6 @@ fn middle_obstacle(nodes: [Node], mean: Fraction, span: Span) -> Int? {
 
   obstacles.sort()
   obstacles.get(obstacles.size / 2)
-}
-
-// Settles the members of a part that belong at this level. Returns -1, 0 or 1 for each member, as
-// it belongs below, at or above the level.
-fn Solution.settle_at(edit self, level: Int, part: Part, members: [Node]) -> List<Int> {
-  value = Fraction(level)
-
-  // A floor that holds a node up holds up all that it leads to, so none of those has a shortage.
-  // In the same way, no surplus can get to the nodes that a ceiling holds down.
-  at_least = minimum_cut(
-    members.map(node => {
-      if node.floor is some(floor) and floor >= level { return Whole(0) }
-      if node.ceiling is some(ceiling) and ceiling < level { return Whole(-1) }
-      pull(node, value)
-    }),
-    part,
-  )
-
-  // This is the same cut, upside down. It needn't look again at the nodes that belong lower.
-  at_most = minimum_cut(
-    List.filled_by(members.size, at => {
-      node = members[at]
-      if not at_least.is_upper[at] or node.ceiling == level { return Whole(0) }
-      if node.floor is some(floor) and floor > level { return Whole(-1) }
-      Whole(0).sub(pull(node, value))
-    }),
-    part.reversed(),
-  )
-
-  sides = List.filled_by(members.size, at => Int(at_least.is_upper[at]) - Int(at_most.is_upper[at]))
-  for at, id in part.node_ids {
-    if sides[at] == 0 { @values[id] = value }
-  }
-
-  var restraints = @restraints.take() else copy @supports
-  for at, edge in part.edges {
-    if sides[edge.from] == 0 and sides[edge.to] == 0 {
-      @supports[part.tags[at].id] = at_least.flows[at]
-      restraints[part.tags[at].id] = at_most.flows[at]
-    }
-  }
-
-  @restraints = restraints
-  sides
 }
 
 fn weighted_mean(nodes: [Node]) -> Fraction {
