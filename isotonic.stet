@@ -60,7 +60,7 @@ pub fn least_squares(nodes: [Node], edges: [Edge]) -> Fit fails Problem {
   answer = fit.describe(nodes, edges, take solution.values)
   if not checks.edges_hold(answer.values, edges) { panic("the fit breaks an edge") }
   if not checks.limits_hold(answer.values, nodes) { panic("the fit breaks a limit") }
-  if not checks.is_balanced(tight, edges, answer.values, solution.supports, solution.restraints) {
+  if not checks.is_balanced(tight, edges, answer.values, take solution.flows, solution.restraints) {
     panic("the fit isn't the closest")
   }
 

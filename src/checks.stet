@@ -29,83 +29,79 @@ pub fn limits_hold(values: [Fraction], nodes: [Node]) -> Bool {
   true
 }
 
-// Whether the first flows keep every node from falling, and the second keep every node from rising.
-// If there are no second flows, the first have to do both.
+// The flow that keeps an edge's nodes from rising, where that isn't the one that keeps them from
+// falling. The two only differ in a block that's at a limit.
+pub data Restraint { edge: Int, flow: Whole }
+
+// Whether the flows keep every node from falling, and from rising once the restraints replace them.
 pub fn is_balanced(
   nodes: [Node],
   edges: [Edge],
   values: [Fraction],
-  supports: [Whole],
-  restraints: List<Whole>?,
+  take flows: List<Whole>,
+  restraints: [Restraint],
 ) -> Bool {
   proved require is_valid(nodes, edges)
 
   claim if result { rules.is_closest(values, nodes, edges) }
 
-  proof balanced_is_closest(
-    nodes,
-    edges,
-    values,
-    supports,
-    if restraints is some(flows) { flows[..] } else { supports },
-  )
-  if restraints is some(flows) {
-    is_held(nodes, edges, values, supports, [-1]) and is_held(nodes, edges, values, flows, [1])
-  } else {
-    is_held(nodes, edges, values, supports, [-1, 1])
-  }
-}
-
-// Whether the flows keep every node from moving in these directions, where -1 is down and 1 is up.
-// What a node sends out less what it takes in has to make up for any pull that way, unless a limit
-// stops it. Flow may only run forward, along edges whose ends are level.
-fn is_held(
-  nodes: [Node],
-  edges: [Edge],
-  values: [Fraction],
-  flows: [Whole],
-  directions: [Int],
-) -> Bool {
-  proved require is_valid(nodes, edges)
-
-  claim if result and directions.has(-1) { holds_back(nodes, edges, values, flows, -1) }
-  claim if result and directions.has(1) { holds_back(nodes, edges, values, flows, 1) }
-
   if values.size != nodes.size or flows.size != edges.size { return false }
 
-  var sent = List.filled(nodes.size, Whole(0))
+  // A node's pull, less what it sends out, plus what it takes in.
+  var net_pulls = List.filled_by(nodes.size, at => pull(nodes[at], values[at]))
   for at, edge in edges {
-    invariant every node in 0..nodes.size { sent[node].exact() == outflow(edges, flows, node, at) }
-    invariant every done in 0..at {
-      is_allowed_flow(flows[done], values[edges[done].from], values[edges[done].to])
-    }
+    invariant are_net_pulls(net_pulls, nodes, edges, values, flows, at)
 
-    flow = flows[at]
-    if flow.sign() < 0 or (flow.sign() > 0 and values[edge.from] != values[edge.to]) {
-      return false
-    }
-
-    sent[edge.from] = sent[edge.from].add(flow)
-    sent[edge.to] = sent[edge.to].sub(flow)
+    if not can_carry(edge, flows[at], values) { return false }
+    send(flows[at], edge, edit net_pulls)
   }
 
-  for index, node in nodes {
-    invariant every done in 0..index {
-      (if directions.has(-1) {
-        stays(nodes[done], values[done], sent[done].exact(), -1)
-      } else {
-        true
-      })
-        and (if directions.has(1) {
-          stays(nodes[done], values[done], sent[done].exact(), 1)
-        } else {
-          true
-        })
-    }
+  if not is_held(nodes, values, net_pulls, -1) { return false }
 
-    direction = pull(node, values[index]).compare(sent[index])
-    limit = if direction < 0 { node.floor } else { node.ceiling }
-    if directions.has(direction) and not values[index].is_at(limit) { return false }
+  spec supports = flows
+  prove holds_back(nodes, edges, values, supports, -1)
+  for restraint in restraints {
+    invariant are_net_pulls(net_pulls, nodes, edges, values, flows, edges.size)
+
+    (at, flow) = (restraint.edge, restraint.flow)
+    if not (0 <= at < edges.size and can_carry(edges[at], flow, values)) { return false }
+    send(flow.sub(flows[at]), edges[at], edit net_pulls)
+    spec before = flows
+    flows[at] = flow
+    proof one_flow_changes(edges, before, flows, at, nodes.size, edges.size)
+  }
+
+  if not is_held(nodes, values, net_pulls, 1) { return false }
+
+  prove holds_back(nodes, edges, values, flows, 1)
+  proof balanced_is_closest(nodes, edges, values, supports, flows)
+  true
+}
+
+// Flow may only run forward, along an edge whose ends are level.
+fn can_carry(edge: Edge, flow: Whole, values: [Fraction]) -> Bool {
+  flow.sign() == 0 or (flow.sign() > 0 and values[edge.from] == values[edge.to])
+}
+
+fn send(amount: Whole, edge: Edge, edit net_pulls: [Whole]) {
+  net_pulls[edge.from] = net_pulls[edge.from].sub(amount)
+  net_pulls[edge.to] = net_pulls[edge.to].add(amount)
+}
+
+// Whether a limit stops every node that's still pulled in this direction, which is -1 for down and
+// 1 for up.
+fn is_held(nodes: [Node], values: [Fraction], net_pulls: [Whole], direction: Int) -> Bool {
+  proved require nodes.size == values.size == net_pulls.size, direction == -1 or direction == 1
+
+  claim if result {
+    every at, net_pull in net_pulls { stays(nodes[at], values[at], net_pull.exact(), direction) }
+  }
+
+  for at, net_pull in net_pulls {
+    if net_pull.sign() != direction { continue }
+
+    limit = if direction < 0 { nodes[at].floor } else { nodes[at].ceiling }
+    if not values[at].is_at(limit) { return false }
   }
 
   true

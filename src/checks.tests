@@ -17,9 +17,14 @@ test "a worst change is only accepted with a conflict that forces it" {
   expect not is_forced(Fraction(6), crossed, one_edge, [0, 0])
 }
 
+// One restraint for each edge.
+fn restraints_of(flows: [Whole]) -> List<Restraint> {
+  List.filled_by(flows.size, edge => Restraint { edge, flow: flows[edge] })
+}
+
 fn is_balanced_by(nodes: [Node], edges: [Edge], values: [Fraction], flows: [Whole]) -> Bool {
-  is_accepted = is_balanced(nodes, edges, values, flows, none)
-  expect is_balanced(nodes, edges, values, flows, copy flows) == is_accepted
+  is_accepted = is_balanced(nodes, edges, values, flows, [])
+  expect is_balanced(nodes, edges, values, flows, restraints_of(flows)) == is_accepted
   is_accepted
 }
 
@@ -75,12 +80,30 @@ test "a limit only holds a node that's at it, and only from one side" {
   sevens = [Fraction(7), Fraction(7)]
   block = Block { value: Fraction(7), nodes: [0, 1], edges: [0] }
   held = [Node { ..crossed[0], floor: 7 }, crossed[1]]
-  expect is_balanced(held, one_edge, sevens, [Whole(7)], [Whole(3)])
-  expect not is_balanced(held, one_edge, sevens, [Whole(6)], [Whole(3)])
-  expect not is_balanced(held, one_edge, sevens, [Whole(7)], [Whole(2)])
+  expect is_balanced(held, one_edge, sevens, [Whole(7)], restraints_of([Whole(3)]))
+  expect not is_balanced(held, one_edge, sevens, [Whole(6)], restraints_of([Whole(3)]))
+  expect not is_balanced(held, one_edge, sevens, [Whole(7)], restraints_of([Whole(2)]))
   expect is_nearest_its_mean(block, sevens, held)
 
   loose = [each(Node { ..crossed[0], floor: 6 }, Node { ..crossed[0], ceiling: 7 }), crossed[1]]
-  expect not is_balanced(loose, one_edge, sevens, [Whole(each(0..=9))], [Whole(3)])
+  expect not is_balanced(loose, one_edge, sevens, [Whole(each(0..=9))], restraints_of([Whole(3)]))
   expect not is_nearest_its_mean(block, sevens, loose)
+}
+
+test "a restraint has to run forward along a real edge, and a repeated one only counts once" {
+  sevens = [Fraction(7), Fraction(7)]
+  held = [Node { ..crossed[0], floor: 7 }, crossed[1]]
+  enough = Restraint { edge: 0, flow: Whole(3) }
+  expect is_balanced(held, one_edge, sevens, [Whole(7)], [enough, enough])
+  expect not is_balanced(
+    held,
+    one_edge,
+    sevens,
+    [Whole(7)],
+    [Restraint { ..enough, edge: each(-1, 1) }],
+  )
+
+  // A backward flow would pass the second node's pull to the first node's ceiling.
+  capped = [Node { value: 7, ceiling: 7 }, Node { value: 9 }]
+  expect not is_balanced(capped, one_edge, sevens, [Whole(0)], restraints_of([Whole(-2)]))
 }

@@ -7,6 +7,7 @@
 // If limits are in the way of the mean, the part is split at one of those instead. Two cuts find
 // the nodes that belong below it and above it, and the rest stay right at it.
 
+import ./checks { Restraint }
 import ./cut { Cut, minimum_cut }
 import ./fraction { Fraction }
 import ./input { Edge, Node, nearest_allowed, pull }
@@ -15,11 +16,10 @@ import ./whole { Whole }
 
 pub data Solution {
   values: List<Fraction>,
-  // How hard each edge pushes its ends apart, times the denominator of their value. The first flows
-  // keep the nodes from falling, and the second keep them from rising. They only differ at a limit,
-  // so until a part is split at one, the first do both jobs.
-  supports: List<Whole>,
-  restraints: List<Whole>? = none,
+  // How hard each edge pushes its ends apart, times the denominator of their value. These keep the
+  // nodes from falling, and from rising too, except on the edges that have a restraint.
+  flows: List<Whole>,
+  restraints: List<Restraint> = [],
 }
 
 // The levels that a part's new values are known to lie strictly between. Its limits can only matter
@@ -37,7 +37,7 @@ pub fn solve(nodes: [Node], edges: [Edge]) -> Solution {
   nearest = nodes.map(node => nearest_allowed(node))
   var solution = Solution {
     values: nearest.map(value => Fraction(value)),
-    supports: List.filled(edges.size, Whole(0)),
+    flows: List.filled(edges.size, Whole(0)),
   }
 
   // This list stands in for the recursion, whose depth would depend on the input.
@@ -81,10 +81,7 @@ fn Solution.split_at_mean(
   }
 
   for id in part.node_ids { @values[id] = mean }
-  for at, tag in part.tags {
-    @supports[tag.id] = cut.flows[at]
-    if edit @restraints is some(flows) { flows[tag.id] = cut.flows[at] }
-  }
+  for at, tag in part.tags { @flows[tag.id] = cut.flows[at] }
 }
 
 // Where a node belongs, compared with a level.
@@ -111,15 +108,15 @@ fn Solution.split_at_limit(
     if placements[at] is :at_level { @values[id] = value }
   }
 
-  var restraints = @restraints.take() else copy @supports
   for at, edge in part.edges {
     if placements[edge.from] is :at_level and placements[edge.to] is :at_level {
-      @supports[part.tags[at].id] = at_least.flows[at]
-      restraints[part.tags[at].id] = at_most.flows[at]
+      id = part.tags[at].id
+      @flows[id] = at_least.flows[at]
+      if at_most.flows[at] != @flows[id] {
+        @restraints.push(Restraint { edge: id, flow: at_most.flows[at] })
+      }
     }
   }
-
-  @restraints = restraints
 
   // A piece's nodes all have the same placement, so its first node can speak for it.
   pieces = part.split(edge => {

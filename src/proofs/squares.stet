@@ -29,11 +29,57 @@ spec fn is_allowed_flow(flow: Whole, from: Fraction, to: Fraction) -> Bool {
   flow.exact() == 0 or (flow.exact() > 0 and from == to)
 }
 
-spec fn stays(node: Node, value: Fraction, sent: Int, direction: Int) -> Bool {
+// Whether the first `count` flows are allowed, and these are the pulls that they leave.
+spec fn are_net_pulls(
+  net_pulls: [Whole],
+  nodes: [Node],
+  edges: [Edge],
+  values: [Fraction],
+  flows: [Whole],
+  count: Int,
+) -> Bool {
+  net_pulls.size == values.size == nodes.size
+    and 0 <= count <= flows.size == edges.size
+    and are_in_range(edges, nodes.size)
+    and (every at in 0..count {
+      is_allowed_flow(flows[at], values[edges[at].from], values[edges[at].to])
+    })
+    and every at in 0..nodes.size {
+      net_pulls[at].exact() == exact_pull(nodes[at], values[at]) - outflow(edges, flows, at, count)
+    }
+}
+
+// A change to one edge's flow only changes the outflows at its ends.
+proof fn one_flow_changes(
+  edges: [Edge],
+  before: [Whole],
+  after: [Whole],
+  at: Int,
+  node_count: Int,
+  count: Int,
+) {
+  require before.size == after.size == edges.size, 0 <= at < edges.size, count <= edges.size
+  require every other in 0..edges.size { other == at or after[other] == before[other] }
+
+  spec extra = if at < count { after[at].exact() - before[at].exact() } else { 0 }
+
+  claim every node in 0..node_count {
+    outflow(edges, after, node, count)
+      == outflow(edges, before, node, count)
+        + (if edges[at].from == node { extra } else { 0 })
+        - (if edges[at].to == node { extra } else { 0 })
+  }
+
+  if count > 0 {
+    one_flow_changes(edges, before, after, at, node_count, count - 1)
+  }
+}
+
+spec fn stays(node: Node, value: Fraction, net_pull: Int, direction: Int) -> Bool {
   if direction < 0 {
-    exact_pull(node, value) >= sent or rules.is_at(value, node.floor)
+    net_pull >= 0 or rules.is_at(value, node.floor)
   } else {
-    exact_pull(node, value) <= sent or rules.is_at(value, node.ceiling)
+    net_pull <= 0 or rules.is_at(value, node.ceiling)
   }
 }
 
@@ -61,7 +107,12 @@ spec fn holds_back(
       is_allowed_flow(flows[at], values[edge.from], values[edge.to])
     })
     and every index, node in nodes {
-      stays(node, values[index], outflow(edges, flows, index, edges.size), direction)
+      stays(
+        node,
+        values[index],
+        exact_pull(node, values[index]) - outflow(edges, flows, index, edges.size),
+        direction,
+      )
     }
 }
 
@@ -139,7 +190,8 @@ proof fn flows_outdo_pull(
   restraint: Int,
 ) {
   require scale > 0, scale % value.bottom.exact() == 0, rules.allows(node, unit, scale)
-  require stays(node, value, support, -1), stays(node, value, restraint, 1)
+  require stays(node, value, exact_pull(node, value) - support, -1)
+  require stays(node, value, exact_pull(node, value) - restraint, 1)
 
   spec moved = height(value, unit, scale)
 
