@@ -1,12 +1,8 @@
 import random
-import /tests/shapes { linked_lines, part_of_table, scrambled, tree }
+import /tests/model { Index, has_node, node_count }
+import /tests/shapes { arrows, linked_lines, part_of_table, scrambled, tree }
 
-const node_count = 6
-
-type Index = Int where 0 <= it < node_count
 type Shape = tree | part_of_table | linked_lines
-
-fn has_node(set: Int, node: Int) -> Bool { ((set >> node) & 1) == 1 }
 
 // Flow runs forward and within a side, and leaves no shortage above the cut or surplus below it.
 fn expect_settled(cut: Cut, take surpluses: List<Whole>, edges: [Edge]) {
@@ -38,7 +34,7 @@ test "the upper side is the largest of the best sets that no edge leaves" (
     if (total, set) > best { best = (total, set) }
   }
 
-  (wholes, edges) = (surpluses.map(n => Whole(n)), pairs.map(((from, to)) => Edge { from, to }))
+  (wholes, edges) = (surpluses.map(n => Whole(n)), model.edges_of(pairs))
   for cut in [
     minimum_cut(wholes, Part.of_all(node_count, edges).with_implied_edges_flagged()),
     searched_cut(wholes, edges),
@@ -51,13 +47,13 @@ test "the upper side is the largest of the best sets that no edge leaves" (
 test "trees and parts of tables are peeled, and get the cut that a search finds" (seed: u64) {
   var rng = random.new(seed)
   (width, size) = (rng.between(1, 12), rng.between(1, 100))
-  pairs = match each(Shape.all) {
+  shape = match each(Shape.all) {
     :tree => tree(size, edit rng)
     :part_of_table => part_of_table(size, width, edit rng)
     :linked_lines => linked_lines(size, width, edit rng)
   }
 
-  edges = scrambled(size, pairs, edit rng)
+  edges = scrambled(size, shape, edit rng)
   spread = each(1, 1000)
   surpluses = List.filled_by(size, _ => Whole(rng.between(-spread, spread)))
 
@@ -68,7 +64,7 @@ test "trees and parts of tables are peeled, and get the cut that a search finds"
 }
 
 test "flow is taken back to make room for a surplus that has only one way out" {
-  edges = [Edge { from: 0, to: 2 }, Edge { from: 0, to: 3 }, Edge { from: 1, to: each(2, 3) }]
+  edges = arrows([(0, 2), (0, 3), (1, each(2, 3))])
   cut = searched_cut([5, 5, -5, -5].map(n => Whole(n)), edges)
   expect cut.is_upper == [true, true, true, true]
   expect cut.flows == (if edges[2].to == 2 { [0, 5, 5] } else { [5, 0, 5] }).map(n => Whole(n))

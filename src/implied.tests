@@ -1,5 +1,5 @@
 import random
-import /tests/shapes { scrambled, whole_table }
+import /tests/shapes { chain, scrambled, whole_table }
 
 fn needed(size: Int, edges: [Edge]) -> List<Edge> {
   var kept = List<Edge>()
@@ -30,23 +30,23 @@ test "the edges that are left lead everywhere, even with loops, cycles and repea
 test "only a chain's own edges are left, however far the others skip" (seed: u64) {
   var rng = random.new(seed)
   size = rng.between(2, 60)
-  var pairs = whole_table(size, 1)
+  var edges = chain(size)
   for _ in 0..rng.below(5 * size) {
     to = rng.between(1, size - 1)
-    pairs.push((rng.below(to), to))
+    edges.push(Edge { from: rng.below(to), to })
   }
 
-  expect needed(size, scrambled(size, pairs, edit rng)).size == size - 1
+  expect needed(size, scrambled(size, edges, edit rng)).size == size - 1
 }
 
 test "a table's diagonals and repeated edges are implied" (seed: u64) {
   var rng = random.new(seed)
   (width, size) = (rng.between(1, 12), rng.between(1, 100))
   own = whole_table(size, width)
-  var pairs = own + own.filter(_ => rng.below(3) == 0)
+  var edges = own + own.filter(_ => rng.below(3) == 0)
   for to in width..size {
-    if to % width > 0 and rng.below(2) == 0 { pairs.push((to - width - 1, to)) }
+    if to % width > 0 and rng.below(2) == 0 { edges.push(Edge { from: to - width - 1, to }) }
   }
 
-  expect needed(size, scrambled(size, pairs, edit rng)).size == own.size
+  expect needed(size, scrambled(size, edges, edit rng)).size == own.size
 }

@@ -1,4 +1,6 @@
-const diamond = [(0, 1), (1, 2), (2, 3), (1, 3)].map(((from, to)) => Edge { from, to })
+import /tests/shapes { arrows }
+
+const diamond = arrows([(0, 1), (1, 2), (2, 3), (1, 3)])
 
 fn limited(limits: [(Int?, Int?)]) -> List<Node> {
   limits.map(((floor, ceiling)) => Node { value: 0, floor, ceiling })

@@ -1,11 +1,12 @@
+import /tests/shapes { chain }
+
 fn round_unlimited(values: [Fraction], step: Int, rounding: Round) -> List<Int> {
   round(values, values.map(_ => Node { value: 0 }), [], step, rounding)
 }
 
 // Rounds nodes that are their own fit, since they satisfy every limit and form a rising chain.
 fn round_chain(nodes: [Node], step: Int, rounding: Round) -> List<Int> {
-  edges = List.filled_by(nodes.size - 1, from => Edge { from, to: from + 1 })
-  round(nodes.map(node => Fraction(node.value)), nodes, edges, step, rounding)
+  round(nodes.map(node => Fraction(node.value)), nodes, chain(nodes.size), step, rounding)
 }
 
 test "each value is rounded, in order" {

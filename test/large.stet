@@ -5,6 +5,7 @@
 
 import isotonic { Edge, Node, StepProblem }
 import random
+import /tests/shapes { chain, fence, whole_table }
 
 const default_node_count = 50_000
 
@@ -13,30 +14,30 @@ type Values = noisy | rising | falling | huge
 type Limits = unlimited | costs | ramp | corridor | contracts
 
 fn edges_of(shape: Shape, node_count: Int, edit rng: random.Rng) -> List<Edge> {
+  (links, last, middle) = (chain(node_count), node_count - 1, node_count / 2)
+  match shape {
+    :chain => links
+    :cycle => links + [Edge { from: last, to: 0 }]
+    :band => edges_into_each(node_count, 3, to => rng.between(max(to - 20, 0), to - 1))
+    :fence => fence(node_count)
+    :comb => edges_into_each(node_count, 1, to => to - 2 + to % 2)
+    :tree => edges_into_each(node_count, 1, to => rng.below(to))
+    :funnel => links.map(link => Edge { ..link, to: min(link.to + rng.below(4), last) })
+    :hub => links.map(link => {
+      if link.to <= middle { Edge { ..link, to: middle } } else { Edge { ..link, from: middle } }
+    })
+    :tangle => edges_into_each(node_count, 3, to => rng.below(to))
+    :grid => whole_table(node_count, node_count.isqrt())
+  }
+}
+
+// Gives each node but the first this many edges, from the nodes that `pick_from` names.
+fn edges_into_each(node_count: Int, count: Int, pick_from: fn(Int) -> Int) -> List<Edge> {
   var edges = List<Edge>()
-  (side, middle) = (node_count.isqrt(), node_count / 2)
   for to in 1..node_count {
-    match shape {
-      :chain | :cycle => edges.push(Edge { from: to - 1, to })
-      :band => for _ in 0..3 {
-        edges.push(Edge { from: rng.between(max(to - 20, 0), to - 1), to })
-      }
-      :fence => edges.push(Edge { from: to - to % 2, to: to - 1 + to % 2 })
-      :comb => edges.push(Edge { from: to - 2 + to % 2, to })
-      :tree => edges.push(Edge { from: rng.below(to), to })
-      :funnel => edges.push(Edge { from: to - 1, to: min(to + rng.below(4), node_count - 1) })
-      :hub => edges.push(
-        if to <= middle { Edge { from: to - 1, to: middle } } else { Edge { from: middle, to } }
-      )
-      :tangle => for _ in 0..3 { edges.push(Edge { from: rng.below(to), to }) }
-      :grid => {
-        if to % side > 0 { edges.push(Edge { from: to - 1, to }) }
-        if to >= side { edges.push(Edge { from: to - side, to }) }
-      }
-    }
+    for _ in 0..count { edges.push(Edge { from: pick_from(to), to }) }
   }
 
-  if shape is :cycle { edges.push(Edge { from: node_count - 1, to: 0 }) }
   edges
 }
 

@@ -2,6 +2,7 @@
 // Random values mostly settle with their neighbors, but these have to be balanced from far away.
 
 import isotonic { Edge, Node }
+import /tests/shapes { chain, fence, whole_table }
 import ./timing { is_quick_both_ways }
 
 const unlimited_count = 80_000
@@ -14,22 +15,15 @@ type Pattern = alternating | widening | falling | valley
 type Limits = unlimited | ramp | near_values | corridor | fixed_middle
 
 fn edges_of(shape: Shape, node_count: Int) -> List<Edge> {
-  var pairs = List<(Int, Int)>()
-  for to in 1..node_count {
-    match shape {
-      :chain => pairs.push((to - 1, to))
-      :two_way => pairs.extend([(to - 1, to), (to, to - 1)])
-      :fence => pairs.push((to - to % 2, to - 1 + to % 2))
-      :ladder => {
-        if to % 3 > 0 { pairs.push((to - 1, to)) }
-        if to >= 3 { pairs.push((to - 3, to)) }
-      }
-      :broom => pairs.push((min(to - 1, node_count / 2), to))
-      :fan => pairs.extend([(to - 1, to), (0, to)])
-    }
+  links = chain(node_count)
+  match shape {
+    :chain => links
+    :two_way => links.flat_map(link => [link, Edge { from: link.to, to: link.from }])
+    :fence => fence(node_count)
+    :ladder => whole_table(node_count, 3)
+    :broom => links.map(link => Edge { ..link, from: min(link.from, node_count / 2) })
+    :fan => links.flat_map(link => [link, Edge { ..link, from: 0 }])
   }
-
-  pairs.map(((from, to)) => Edge { from, to })
 }
 
 fn nodes_of(pattern: Pattern, is_weighted: Bool, node_count: Int) -> List<Node> {

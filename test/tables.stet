@@ -3,6 +3,7 @@
 
 import isotonic { Edge, Fit, Fraction, Node }
 import random
+import /tests/shapes { whole_table }
 import ./timing { is_quick_both_ways, quick_fit }
 
 const drawn_node_count = 100_000
@@ -16,17 +17,6 @@ const reaches = [2, 8]
 type Curves = falling | crossing | every_third | waves | walk | own_walks | own_slopes
 type Limit = unlimited | floor | ceiling | fixed
 type Order = node_by_node | backward | along_first | across_first | shuffled
-
-// Lists the edges node by node: the one across its row, and then the one along its column.
-fn table_edges(node_count: Int, width: Int) -> List<Edge> {
-  var edges = List<Edge>()
-  for to in 1..node_count {
-    if to % width > 0 { edges.push(Edge { from: to - 1, to }) }
-    if to >= width { edges.push(Edge { from: to - width, to }) }
-  }
-
-  edges
-}
 
 // Each node has an edge from each of the `reach` nodes before it.
 fn redundant_chain(node_count: Int, reach: Int) -> List<Edge> {
@@ -64,14 +54,14 @@ fn outline(fit: Fit) -> Text {
 fn fits_with_a_fixed_price(node_count: Int, value: Int, worst: Int, total: Int) -> Bool {
   var nodes = falling(node_count)
   nodes[node_count / 2] = fixed(nodes[node_count / 2])
-  fit = quick_fit(nodes, table_edges(node_count, 50)) else return false
+  fit = quick_fit(nodes, whole_table(node_count, 50)) else return false
   outline(fit) == "1: {value} to {value}"
     and fit.worst_change == Fraction(worst)
     and fit.total_change() == Fraction(total)
 }
 
 fn fits_two_lines_in_either_order() -> Bool {
-  (nodes, edges) = (five_waves(200_000), table_edges(200_000, 2))
+  (nodes, edges) = (five_waves(200_000), whole_table(200_000, 2))
   fit = quick_fit(nodes, along_first(edges)) else return false
   other = quick_fit(nodes, across_first(edges)) else return false
   outline(fit) == "11716: 46865294/5657 to 19999"
@@ -80,19 +70,19 @@ fn fits_two_lines_in_either_order() -> Bool {
 }
 
 fn fits_five_lines() -> Bool {
-  fit = quick_fit(falling(200_000), along_first(table_edges(200_000, 5))) else return false
+  fit = quick_fit(falling(200_000), along_first(whole_table(200_000, 5))) else return false
   outline(fit) == "1: 10005049927/100000 to 10005049927/100000"
 }
 
 fn fits_curves_that_cross() -> Bool {
-  fit = quick_fit(crossing(200_000), table_edges(200_000, 2)) else return false
+  fit = quick_fit(crossing(200_000), whole_table(200_000, 2)) else return false
   outline(fit) == "58579: 5857941042/70711 to 199999"
     and fit.worst_change == Fraction(8284258958, 70711)
     and fit.total_change() == Fraction(0)
 }
 
 fn fits_lines_with_missing_links() -> Bool {
-  edges = table_edges(100_000, 3).filter(edge => edge.to - edge.from == 3 or edge.to % 7 > 0)
+  edges = whole_table(100_000, 3).filter(edge => edge.to - edge.from == 3 or edge.to % 7 > 0)
   is_quick_both_ways(five_waves(100_000), along_first(edges))
 }
 
@@ -174,7 +164,7 @@ fn main() -> u8 {
   var rng = random.new(1)
   for curves in Curves.all {
     for width in widths {
-      edges = table_edges(drawn_node_count, width)
+      edges = whole_table(drawn_node_count, width)
       results.push(("{curves}, width {width}", fits_a_drawn_case(edges, width, curves, edit rng)))
     }
 

@@ -2,6 +2,7 @@
 
 import isotonic { Edge, Fit, Node }
 import tasks
+import /tests/shapes { turned_around }
 
 // Each of their fits should take well under a second.
 const time_limit = 5s
@@ -27,6 +28,5 @@ pub fn is_quick_both_ways(nodes: [Node], edges: [Edge]) -> Bool {
     ceiling: node.floor.map(n => -n),
   })
 
-  reversed = edges.map(edge => Edge { from: edge.to, to: edge.from })
-  quick_fit(nodes, edges) is not none and quick_fit(negated, reversed) is not none
+  quick_fit(nodes, edges) is not none and quick_fit(negated, turned_around(edges)) is not none
 }

@@ -1,6 +1,7 @@
 import isotonic { Block, Edge, Fit, Fraction, Node, least_squares, least_worst_change }
-import ./helpers { arrows, chain, unweighted }
+import ./helpers { unweighted }
 import ./model { Pairs, Ratio, SmallNode, node_count }
+import ./shapes { arrows, chain }
 
 test "a block lists its nodes and the edges that bind them" {
   fit = least_squares(unweighted([1, 5, 2, 9]), chain(4))

@@ -3,7 +3,7 @@
 
 import isotonic { Edge, Fraction, Node, least_squares, least_worst_change }
 import random
-import ./helpers { chain }
+import ./shapes { chain }
 
 const node_count = 60
 

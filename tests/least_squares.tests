@@ -1,7 +1,8 @@
 import isotonic { Block, Edge, Fraction, Node, least_squares }
 import random
-import ./helpers { arrows, chain, random_limited_graph, shown, unweighted, weighted }
+import ./helpers { random_limited_graph, shown, unweighted, weighted }
 import ./model { LargeNode, Pairs, Ratio, SmallNode, node_count }
+import ./shapes { arrows, chain }
 
 test "only the nodes that conflict are pooled" {
   expect shown(least_squares(unweighted([1, 5, 2, 9]), chain(4))) == "1 7/2 7/2 9"

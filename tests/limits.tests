@@ -2,8 +2,9 @@
 
 import isotonic { Block, Clash, Edge, Fit, Fraction, Node, least_squares, least_worst_change }
 import random
-import ./helpers { arrows, chain, random_limited_graph, shown, unweighted, weighted }
+import ./helpers { random_limited_graph, shown, unweighted, weighted }
 import ./model { Pairs, Ratio, node_count }
+import ./shapes { arrows, chain }
 
 pub type Mode = squares | worst_change
 

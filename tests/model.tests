@@ -2,13 +2,16 @@
 
 import big
 import isotonic { Edge, Fraction, Node }
+import ./shapes { arrows }
 
 pub const node_count = 6
 
 pub type Index = Int where 0 <= it < node_count
 pub type Pairs = List<(Index, Index)> where it.size <= 10
 
-pub fn edges_of(pairs: Pairs) -> List<Edge> { pairs.map(((from, to)) => Edge { from, to }) }
+pub fn edges_of(pairs: [(Index, Index)]) -> List<Edge> {
+  arrows(pairs.map(pair => (Int(pair.0), Int(pair.1))))
+}
 
 // Small numbers make ties common, and large ones go past 128 bits.
 pub data SmallNode { value: Int where -4 <= it <= 4, weight: Int where 1 <= it <= 3 }
@@ -35,7 +38,7 @@ fn Ratio.add(self, other: Ratio) -> Ratio {
 }
 
 // A set of nodes has a bit for each.
-fn has_node(set: Int, node: Int) -> Bool { ((set >> node) & 1) == 1 }
+pub fn has_node(set: Int, node: Int) -> Bool { ((set >> node) & 1) == 1 }
 
 // The sets that no edge leaves.
 fn upper_sets(edges: [Edge]) -> List<Int> {

@@ -2,9 +2,10 @@
 
 import isotonic { Clash, Edge, Fraction, Node, SteppedFit }
 import random
-import ./helpers { arrows, chain, random_limited_graph, shown, unweighted, weighted }
+import ./helpers { random_limited_graph, shown, unweighted, weighted }
 import ./limits { Mode }
 import ./model { Pairs, SmallNode, node_count }
+import ./shapes { arrows, chain }
 
 fn in_steps(mode: Mode, nodes: [Node], edges: [Edge], step: Int, rounding: Round) -> SteppedFit {
   match mode {

@@ -1,8 +1,9 @@
 import isotonic { Fraction, least_squares, least_worst_change }
 import random
-import ./helpers { arrows, chain, shown, unweighted, weighted }
+import ./helpers { shown, unweighted, weighted }
 import ./larger { random_edges, random_nodes }
 import ./model { Ratio }
+import ./shapes { arrows, chain }
 
 test "the total change is the new weighted total minus the old" {
   fit = least_worst_change(unweighted([3, 0, 0, 5, 20, 20, 10]), chain(7))

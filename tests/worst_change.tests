@@ -1,7 +1,8 @@
 import isotonic { Edge, Fraction, Node, least_squares, least_worst_change }
 import random
-import ./helpers { arrows, chain, random_limited_graph, shown, unweighted, weighted }
+import ./helpers { random_limited_graph, shown, unweighted, weighted }
 import ./model { LargeNode, Pairs, Ratio, SmallNode, node_count }
+import ./shapes { arrows, chain }
 
 test "an outlier is met halfway, however many nodes it's up against" {
   nodes = unweighted([12, 0, 0, 0])
