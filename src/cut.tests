@@ -1,5 +1,5 @@
 import random
-import /tests/model { Index, has_node, node_count }
+import /tests/model { Index, has_node, small_count }
 import /tests/shapes { arrows, linked_lines, part_of_table, scrambled, tree }
 
 type Shape = tree | part_of_table | linked_lines
@@ -20,11 +20,11 @@ fn expect_settled(cut: Cut, take surpluses: List<Whole>, edges: [Edge]) {
 }
 
 test "the upper side is the largest of the best sets that no edge leaves" (
-  surpluses: [i8; node_count],
+  surpluses: [i8; small_count],
   pairs: List<(Index, Index)>,
 ) {
   var best = (0, 0)
-  for set in 0..1 << node_count {
+  for set in 0..1 << small_count {
     if pairs.any(((from, to)) => has_node(set, from) and not has_node(set, to)) { continue }
     var total = 0
     for node, surplus in surpluses {
@@ -36,10 +36,10 @@ test "the upper side is the largest of the best sets that no edge leaves" (
 
   (wholes, edges) = (surpluses.map(n => Whole(n)), model.edges_of(pairs))
   for cut in [
-    minimum_cut(wholes, Part.of_all(node_count, edges).with_implied_edges_flagged()),
+    minimum_cut(wholes, Part.of_all(small_count, edges).with_implied_edges_flagged()),
     searched_cut(wholes, edges),
   ] {
-    expect cut.is_upper == List.filled_by(node_count, node => has_node(best.1, node))
+    expect cut.is_upper == List.filled_by(small_count, node => has_node(best.1, node))
     expect_settled(cut, wholes, edges)
   }
 }

@@ -1,6 +1,6 @@
 import isotonic { Block, Edge, Fit, Fraction, Node, least_squares, least_worst_change }
 import ./helpers { unweighted }
-import ./model { Pairs, Ratio, SmallNode, node_count }
+import ./model { Pairs, Ratio, SmallNode, small_count }
 import ./shapes { arrows, chain }
 
 test "a block lists its nodes and the edges that bind them" {
@@ -44,8 +44,8 @@ fn expect_right_blocks(fit: Fit, edges: [Edge]) {
     .filled_by(edges.size, index => index)
     .filter(index => fit.values[edges[index].from] == fit.values[edges[index].to])
 
-  var firsts = List.filled_by(node_count, node => node)
-  for _ in 0..node_count {
+  var firsts = List.filled_by(small_count, node => node)
+  for _ in 0..small_count {
     for index in level_edges {
       first = min(firsts[edges[index].from], firsts[edges[index].to])
       firsts[edges[index].from] = first
@@ -53,7 +53,7 @@ fn expect_right_blocks(fit: Fit, edges: [Edge]) {
     }
   }
 
-  all = List.filled_by(node_count, node => node)
+  all = List.filled_by(small_count, node => node)
   leaders = all.filter(node => firsts[node] == node)
   expect fit.block_of.map(block => leaders[block]) == firsts
   expect fit.blocks == leaders.map(leader => Block {
@@ -64,7 +64,7 @@ fn expect_right_blocks(fit: Fit, edges: [Edge]) {
 }
 
 test "by squared error, each block takes its weighted mean" (
-  drawn: [SmallNode; node_count],
+  drawn: [SmallNode; small_count],
   pairs: Pairs,
 ) {
   (nodes, edges) = (drawn.map(each => each.node()), model.edges_of(pairs))
@@ -76,7 +76,7 @@ test "by squared error, each block takes its weighted mean" (
 }
 
 test "by worst change, blocks are found in the same way" (
-  drawn: [SmallNode; node_count],
+  drawn: [SmallNode; small_count],
   pairs: Pairs,
 ) {
   edges = model.edges_of(pairs)

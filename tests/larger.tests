@@ -3,58 +3,46 @@
 
 import isotonic { Edge, Fraction, Node, least_squares, least_worst_change }
 import random
-import ./shapes { chain }
+import ./helpers { Mode, larger_count, random_graph, random_limited_graph, random_nodes }
+import ./shapes { chain, random_edges }
 
-const node_count = 60
-
-pub fn random_nodes(edit rng: random.Rng, limit: Int) -> List<Node> {
-  List.filled_by(node_count, _ => {
-    Node { value: rng.between(-limit, limit), weight: rng.between(1, limit) }
-  })
-}
-
-// Most edges go a little way forward. The few that go back make cycles.
-pub fn random_edges(edit rng: random.Rng) -> List<Edge> {
-  List.filled_by(rng.below(3 * node_count), _ => {
-    from = rng.below(node_count)
-    Edge { from, to: rng.between(max(from - 1, 0), min(from + 9, node_count - 1)) }
-  })
-}
-
-test "neither mode depends on how the graph is numbered" (seed: u64) {
+test "a fit doesn't depend on how the graph is numbered, with or without limits" (seed: u64) {
   var rng = random.new(seed)
-  nodes = random_nodes(edit rng, [3, 1000, 1 << 61][rng.below(3)])
-  edges = random_edges(edit rng)
-  last = node_count - 1
-  renumbered = edges.reversed().map(edge => Edge { from: last - edge.from, to: last - edge.to })
-
-  expect least_squares(nodes.reversed(), renumbered).values.reversed()
-    == least_squares(nodes, edges).values
-  expect least_worst_change(nodes.reversed(), renumbered).values.reversed()
-    == least_worst_change(nodes, edges).values
+  (mode, last) = (each(Mode.all), larger_count - 1)
+  graphs = [random_graph(edit rng, larger_count), random_limited_graph(edit rng, larger_count)]
+  for (nodes, edges) in graphs {
+    renumbered = edges.reversed().map(edge => Edge { from: last - edge.from, to: last - edge.to })
+    expect mode.fit(nodes.reversed(), renumbered).values.reversed() == mode.fit(nodes, edges).values
+  }
 }
 
-test "rounded values still satisfy every edge, so they come back unchanged" (
+test "rounded values still satisfy every edge and limit, so they come back unchanged" (
   seed: u64,
   rounding: Round,
 ) {
   var rng = random.new(seed)
-  nodes = random_nodes(edit rng, 9)
-  edges = random_edges(edit rng)
-  rounded = least_squares(nodes, edges).values.map(value => {
-    Node { value: value.to_int(rounding) else panic("a fitted value fits in an Int") }
-  })
+  unlimited = (random_nodes(edit rng, larger_count, 9), random_edges(larger_count, 3, edit rng))
+  mode = each(Mode.all)
+  for (nodes, edges) in [unlimited, random_limited_graph(edit rng, larger_count)] {
+    values = mode.fit(nodes, edges).values
+    rounded = List.filled_by(larger_count, at => {
+      Node { ..nodes[at], value: values[at].to_int(rounding) else panic("it fits in an Int") }
+    })
 
-  expected = rounded.map(node => Fraction(node.value))
-  expect least_squares(rounded, edges).values == expected
-  expect least_worst_change(rounded, edges).values == expected
+    expected = rounded.map(node => Fraction(node.value))
+    for second_mode in Mode.all {
+      expect second_mode.fit(rounded, edges).values == expected
+      expect second_mode.fit(rounded.map(node => Node { ..node, weight: 1 }), edges).values
+        == expected
+    }
+  }
 }
 
 data Pool { total: Int, weight: Int, size: Int }
 
 test "a chain agrees with pooling adjacent violators" (seed: u64) {
   var rng = random.new(seed), pools = List<Pool>()
-  nodes = random_nodes(edit rng, 100)
+  nodes = random_nodes(edit rng, larger_count, 100)
   for node in nodes {
     var pool = Pool { total: node.value * node.weight, weight: node.weight, size: 1 }
     while pools.last() is some(last) and last.total * pool.weight >= pool.total * last.weight {
@@ -70,7 +58,7 @@ test "a chain agrees with pooling adjacent violators" (seed: u64) {
     pools.push(pool)
   }
 
-  expect least_squares(nodes, chain(node_count)).blocks
+  expect least_squares(nodes, chain(larger_count)).blocks
       .map(block => (block.value, block.nodes.size))
     == pools.map(pool => (Fraction(pool.total, pool.weight), pool.size))
 }
@@ -78,11 +66,11 @@ test "a chain agrees with pooling adjacent violators" (seed: u64) {
 test "every value rounds to an Int, even at the ends of its range" (seed: u64, rounding: Round) {
   var rng = random.new(seed)
   (low, high) = (Int.min_value(), Int.max_value())
-  nodes = List.filled_by(node_count, _ => {
+  nodes = List.filled_by(larger_count, _ => {
     Node { value: [low, low + 1, high - 1, high][rng.below(4)], weight: [1, 2, high][rng.below(3)] }
   })
 
-  edges = random_edges(edit rng)
+  edges = random_edges(larger_count, 3, edit rng)
   for fit in [least_squares(nodes, edges), least_worst_change(nodes, edges)] {
     expect fit.values.all(value => value.to_int(rounding) is not none)
   }

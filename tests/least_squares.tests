@@ -1,7 +1,7 @@
 import isotonic { Block, Edge, Fraction, Node, least_squares }
 import random
 import ./helpers { random_limited_graph, shown, unweighted, weighted }
-import ./model { LargeNode, Pairs, Ratio, SmallNode, node_count }
+import ./model { LargeNode, Pairs, Ratio, SmallNode, small_count }
 import ./shapes { arrows, chain }
 
 test "only the nodes that conflict are pooled" {
@@ -86,22 +86,22 @@ fn expect_as_model(nodes: [Node], edges: [Edge]) {
   }
 
   changes =
-    List.filled_by(node_count, node => model.change(nodes[node], Ratio.of(fit.values[node])))
+    List.filled_by(small_count, node => model.change(nodes[node], Ratio.of(fit.values[node])))
   expect changes.map(change => change.compare(Ratio.of(fit.worst_change))).max() == 0
 }
 
-test "small numbers agree with the formula" (nodes: [SmallNode; node_count], pairs: Pairs) {
+test "small numbers agree with the formula" (nodes: [SmallNode; small_count], pairs: Pairs) {
   expect_as_model(nodes.map(drawn => drawn.node()), model.edges_of(pairs))
 }
 
-test "large numbers agree with the formula" (nodes: [LargeNode; node_count], pairs: Pairs) {
+test "large numbers agree with the formula" (nodes: [LargeNode; small_count], pairs: Pairs) {
   expect_as_model(nodes.map(drawn => drawn.node()), model.edges_of(pairs))
 }
 
 test "a fit with limits is the best of all the ways to pool the nodes" (seed: u64) {
   var rng = random.new(seed)
   for _ in 0..5 {
-    (nodes, edges) = random_limited_graph(edit rng, node_count)
+    (nodes, edges) = random_limited_graph(edit rng, small_count)
     fit = least_squares(nodes, edges)
     best = model.limited_squares_values(nodes, edges) else panic("the limits can be met")
     for node, value in best { expect Ratio.of(fit.values[node]).compare(value) == 0 }

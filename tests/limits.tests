@@ -1,19 +1,10 @@
 // What floors and ceilings do in both modes.
 
-import isotonic { Block, Clash, Edge, Fit, Fraction, Node, least_squares, least_worst_change }
+import isotonic { Block, Clash, Fraction, Node }
 import random
-import ./helpers { random_limited_graph, shown, unweighted, weighted }
-import ./model { Pairs, Ratio, node_count }
+import ./helpers { Mode, larger_count, random_limited_graph, shown, unweighted, weighted }
+import ./model { Pairs, Ratio, small_count }
 import ./shapes { arrows, chain }
-
-pub type Mode = squares | worst_change
-
-pub fn Mode.fit(self, nodes: [Node], edges: [Edge]) -> Fit {
-  match self {
-    :squares => least_squares(nodes, edges)
-    :worst_change => least_worst_change(nodes, edges)
-  }
-}
 
 test "a floor holds up its whole block" {
   fit = each(Mode.all).fit([Node { value: 10, floor: 8 }, Node { value: 4 }], chain(2))
@@ -108,7 +99,7 @@ test "the furthest limits are exact" {
 type SmallLimit = Int where 0 <= it <= 3
 
 test "limits are refused just when the model finds a clash, and for that clash" (
-  limits: [(SmallLimit?, SmallLimit?); node_count],
+  limits: [(SmallLimit?, SmallLimit?); small_count],
   pairs: Pairs,
   mode: Mode,
 ) {
@@ -128,8 +119,6 @@ test "limits are refused just when the model finds a clash, and for that clash" 
   expect model.clash(nodes, edges) is none
 }
 
-const larger_count = 60
-
 test "limits that the fit already meets change no value" (seed: u64, mode: Mode) {
   var rng = random.new(seed)
   (drawn, edges) = random_limited_graph(edit rng, larger_count)
@@ -141,29 +130,6 @@ test "limits that the fit already meets change no value" (seed: u64, mode: Mode)
   }
 
   expect mode.fit(nodes, edges).values == values
-}
-
-test "a fit with limits doesn't depend on how the graph is numbered" (seed: u64, mode: Mode) {
-  var rng = random.new(seed)
-  (nodes, edges) = random_limited_graph(edit rng, larger_count)
-  last = larger_count - 1
-  renumbered = edges.reversed().map(edge => Edge { from: last - edge.from, to: last - edge.to })
-  expect mode.fit(nodes.reversed(), renumbered).values.reversed() == mode.fit(nodes, edges).values
-}
-
-test "rounded values still meet the limits, so they come back unchanged" (
-  seed: u64,
-  mode: Mode,
-  rounding: Round,
-) {
-  var rng = random.new(seed)
-  (nodes, edges) = random_limited_graph(edit rng, larger_count)
-  values = mode.fit(nodes, edges).values
-  rounded = List.filled_by(larger_count, at => {
-    Node { ..nodes[at], value: values[at].to_int(rounding) else panic("it fits in an Int") }
-  })
-
-  expect mode.fit(rounded, edges).values == rounded.map(node => Fraction(node.value))
 }
 
 test "the nodes at limits and the total change agree with the values" (seed: u64, mode: Mode) {

@@ -4,9 +4,10 @@ import big
 import isotonic { Edge, Fraction, Node }
 import ./shapes { arrows }
 
-pub const node_count = 6
+// The number of nodes in every graph that's given to a model.
+pub const small_count = 6
 
-pub type Index = Int where 0 <= it < node_count
+pub type Index = Int where 0 <= it < small_count
 pub type Pairs = List<(Index, Index)> where it.size <= 10
 
 pub fn edges_of(pairs: [(Index, Index)]) -> List<Edge> {
@@ -43,7 +44,7 @@ pub fn has_node(set: Int, node: Int) -> Bool { ((set >> node) & 1) == 1 }
 // The sets that no edge leaves.
 fn upper_sets(edges: [Edge]) -> List<Int> {
   List
-    .filled_by(1 << node_count, set => set)
+    .filled_by(1 << small_count, set => set)
     .filter(set => edges.all(edge => has_node(set, edge.to) or not has_node(set, edge.from)))
 }
 
@@ -62,8 +63,8 @@ pub fn mean(nodes: [Node], is_member: fn(Int) -> Bool) -> Ratio {
 // when an upper set that doesn't have it is taken away.
 pub fn least_squares_values(nodes: [Node], edges: [Edge]) -> List<Ratio> {
   sets = upper_sets(edges)
-  means = List.filled_by(1 << node_count, set => mean(nodes, index => has_node(set, index)))
-  List.filled_by(node_count, node => {
+  means = List.filled_by(1 << small_count, set => mean(nodes, index => has_node(set, index)))
+  List.filled_by(small_count, node => {
     others = sets.filter(set => not has_node(set, node))
     leasts = sets
       .filter(set => has_node(set, node))
@@ -76,11 +77,11 @@ pub fn least_squares_values(nodes: [Node], edges: [Edge]) -> List<Ratio> {
 // With limits, this tries every way of pooling the nodes. Each pool takes the nearest value to its
 // mean that its limits allow, and the closest fit that breaks no edge or limit wins.
 pub fn limited_squares_values(nodes: [Node], edges: [Edge]) -> List<Ratio>? {
-  levels = List.filled_by(1 << node_count, set => pool_level(nodes, set))
+  levels = List.filled_by(1 << small_count, set => pool_level(nodes, set))
   var best: (Ratio, List<Ratio>)? = none
   for pools in poolings {
     values = pools.filter_map(set => levels[set])
-    if values.size < node_count
+    if values.size < small_count
         or edges.any(edge => values[edge.from].compare(values[edge.to]) > 0) {
       continue
     }
@@ -98,7 +99,7 @@ const poolings = all_poolings()
 
 fn all_poolings() -> List<List<Int>> {
   var found: List<List<Int>> = [[]]
-  for node in 0..node_count {
+  for node in 0..small_count {
     found = found.flat_map(pools => Set.of(pools + [0]).keys().map(joined => {
       (pools + [joined]).map(set => if set == joined { set | (1 << node) } else { set })
     }))
@@ -130,8 +131,8 @@ fn squared_error(nodes: [Node], values: [Ratio]) -> Ratio {
 
 // Whether edges lead from one node to another, or they're the same node.
 pub fn leads_to(edges: [Edge], from: Int, to: Int) -> Bool {
-  var is_reached = List.filled_by(node_count, node => node == from)
-  for _ in 0..node_count {
+  var is_reached = List.filled_by(small_count, node => node == from)
+  for _ in 0..small_count {
     for edge in edges {
       if is_reached[edge.from] { is_reached[edge.to] = true }
     }
@@ -142,8 +143,8 @@ pub fn leads_to(edges: [Edge], from: Int, to: Int) -> Bool {
 
 // The fewest edges that lead from one node to another, which it has to reach.
 pub fn distance(edges: [Edge], from: Int, to: Int) -> Int {
-  var distances = List.filled_by(node_count, node => if node == from { 0 } else { node_count })
-  for _ in 0..node_count {
+  var distances = List.filled_by(small_count, node => if node == from { 0 } else { small_count })
+  for _ in 0..small_count {
     for edge in edges {
       distances[edge.to] = min(distances[edge.to], distances[edge.from] + 1)
     }
@@ -223,7 +224,7 @@ pub fn least_worst_change(nodes: [Node], edges: [Edge]) -> Ratio {
 // Two nodes in the wrong order, and the set of all the nodes on the paths between them.
 data Conflict { from: Int, to: Int, on_paths: Int }
 
-const all_nodes: List<Int> = List.filled_by(node_count, node => node)
+const all_nodes: List<Int> = List.filled_by(small_count, node => node)
 
 fn conflicts(nodes: [Node], edges: [Edge]) -> List<Conflict> {
   var found = List<Conflict>()
@@ -295,7 +296,7 @@ fn halfway_values(nodes: [Node], edges: [Edge]) -> List<Ratio> {
 // The conflicts that have the node on their paths, and all that share a node with those, and so on.
 fn settled_with(node: Int, all_conflicts: [Conflict]) -> List<Conflict> {
   var group = 1 << node
-  for _ in 0..node_count {
+  for _ in 0..small_count {
     for conflict in all_conflicts {
       if (conflict.on_paths & group) != 0 { group |= conflict.on_paths }
     }
@@ -369,7 +370,7 @@ pub fn in_steps(
 ) -> List<Int>? {
   around = values.map(value => multiples_around(Ratio.of(value), step))
   asked = values.map(value => rounded(Ratio.of(value), step, rounding))
-  lists = List.filled_by(1 << node_count, set => {
+  lists = List.filled_by(1 << small_count, set => {
     all_nodes.map(node => if has_node(set, node) { around[node].1 } else { around[node].0 })
   })
 

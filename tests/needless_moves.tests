@@ -3,9 +3,8 @@
 
 import isotonic { Edge, Fraction, Node, least_squares, least_worst_change }
 import random
-import ./helpers { random_limited_graph }
-import ./larger { random_edges, random_nodes }
-import ./model { Pairs, SmallNode, node_count }
+import ./helpers { larger_count, random_graph, random_limited_graph }
+import ./model { Pairs, SmallNode, small_count }
 
 // The nodes that could all take a small step back together, without breaking an edge or a limit.
 fn free_to_move_back(nodes: [Node], edges: [Edge], values: [Fraction]) -> List<Int> {
@@ -30,19 +29,19 @@ fn expect_no_needless_move(nodes: [Node], edges: [Edge]) {
   expect free_to_move_back(nodes, edges, least_worst_change(nodes, edges).values) == []
 }
 
-test "no node moves further than it has to" (nodes: [SmallNode; node_count], pairs: Pairs) {
+test "no node moves further than it has to" (nodes: [SmallNode; small_count], pairs: Pairs) {
   expect_no_needless_move(nodes.map(drawn => drawn.node()), model.edges_of(pairs))
 }
 
 test "no node of a larger graph moves further than it has to" (seed: u64) {
   var rng = random.new(seed)
-  nodes = random_nodes(edit rng, [3, 1000, 1 << 61][rng.below(3)])
-  expect_no_needless_move(nodes, random_edges(edit rng))
+  (nodes, edges) = random_graph(edit rng, larger_count)
+  expect_no_needless_move(nodes, edges)
 }
 
 test "no node moves further than its limits make it" (seed: u64) {
   var rng = random.new(seed)
-  for size in [node_count, 60] {
+  for size in [small_count, larger_count] {
     (nodes, edges) = random_limited_graph(edit rng, size)
     expect_no_needless_move(nodes, edges)
   }

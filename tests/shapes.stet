@@ -60,6 +60,14 @@ pub fn linked_lines(node_count: Int, width: Int, edit rng: random.Rng) -> List<E
     .filter(edge => edge.to - edge.from == width or rng.below(10) < odds)
 }
 
+// Most edges go a little way forward. The few that go back make cycles.
+pub fn random_edges(node_count: Int, most_per_node: Int, edit rng: random.Rng) -> List<Edge> {
+  List.filled_by(rng.below(most_per_node * node_count), _ => {
+    from = rng.below(node_count)
+    Edge { from, to: rng.between(max(from - 1, 0), min(from + 9, node_count - 1)) }
+  })
+}
+
 // Renumbers the nodes, shuffles the edges, and may turn them all around.
 pub fn scrambled(node_count: Int, edges: [Edge], edit rng: random.Rng) -> List<Edge> {
   var numbers = List.filled_by(node_count, node => node)

@@ -1,68 +1,59 @@
 // Rounding to a step, in both modes.
 
-import isotonic { Clash, Edge, Fraction, Node, SteppedFit }
+import isotonic { Clash, Edge, Fraction, Node }
 import random
-import ./helpers { random_limited_graph, shown, unweighted, weighted }
-import ./limits { Mode }
-import ./model { Pairs, SmallNode, node_count }
+import ./helpers { Mode, larger_count, random_limited_graph, shown, unweighted, weighted }
+import ./model { Pairs, SmallNode, small_count }
 import ./shapes { arrows, chain }
-
-fn in_steps(mode: Mode, nodes: [Node], edges: [Edge], step: Int, rounding: Round) -> SteppedFit {
-  match mode {
-    :squares => isotonic.least_squares_in_steps(nodes, edges, step, rounding)
-    :worst_change => isotonic.least_worst_change_in_steps(nodes, edges, step, rounding)
-  }
-}
 
 test "a price list comes in steps of 5 or 10" {
   nodes = weighted([(600, 8), (1150, 4), (1090, 1), (900, 3), (1050, 2), (1900, 1)])
   edges = arrows([(0, 1), (1, 2), (3, 4), (4, 5), (0, 3), (1, 4), (2, 5)])
-  expect in_steps(each(Mode.all), nodes, edges, 5, :half_even).values
+  expect each(Mode.all).in_steps(nodes, edges, 5, :half_even).values
     == [600, 1115, 1115, 900, 1115, 1900]
-  expect in_steps(:squares, nodes, edges, 10, :half_even).values
+  expect Mode.squares.in_steps(nodes, edges, 10, :half_even).values
     == [600, 1110, 1110, 900, 1110, 1900]
-  expect in_steps(:worst_change, nodes, edges, 10, :half_even).values
+  expect Mode.worst_change.in_steps(nodes, edges, 10, :half_even).values
     == [600, 1120, 1120, 900, 1120, 1900]
 }
 
 test "the exact value is rounded once, and the fit stays as it is" {
-  stepped = in_steps(each(Mode.all), weighted([(1117, 3), (1111, 2)]), chain(2), 10, :half_up)
+  stepped = each(Mode.all).in_steps(weighted([(1117, 3), (1111, 2)]), chain(2), 10, :half_up)
   expect stepped.values == [1110, 1110]
   expect shown(stepped.exact) == "5573/5 5573/5" and stepped.exact.total_change() == Fraction(0)
 }
 
 test "a tie goes to an even number of steps, away from 0 or toward it" {
   (mode, nodes) = (each(Mode.all), unweighted([-25, -15, 5, 15, 25]))
-  expect in_steps(mode, nodes, [], 10, :half_even).values == [-20, -20, 0, 20, 20]
-  expect in_steps(mode, nodes, [], 10, :half_up).values == [-30, -20, 10, 20, 30]
-  expect in_steps(mode, nodes, [], 10, :half_down).values == [-20, -10, 0, 10, 20]
+  expect mode.in_steps(nodes, [], 10, :half_even).values == [-20, -20, 0, 20, 20]
+  expect mode.in_steps(nodes, [], 10, :half_up).values == [-30, -20, 10, 20, 30]
+  expect mode.in_steps(nodes, [], 10, :half_down).values == [-20, -10, 0, 10, 20]
 }
 
 test "values can be rounded in each of four directions" {
   (mode, nodes) = (each(Mode.all), unweighted([-7, 10, 13]))
-  expect in_steps(mode, nodes, chain(3), 5, :floor).values == [-10, 10, 10]
-  expect in_steps(mode, nodes, chain(3), 5, :ceiling).values == [-5, 10, 15]
-  expect in_steps(mode, nodes, chain(3), 5, :down).values == [-5, 10, 10]
-  expect in_steps(mode, nodes, chain(3), 5, :up).values == [-10, 10, 15]
+  expect mode.in_steps(nodes, chain(3), 5, :floor).values == [-10, 10, 10]
+  expect mode.in_steps(nodes, chain(3), 5, :ceiling).values == [-5, 10, 15]
+  expect mode.in_steps(nodes, chain(3), 5, :down).values == [-5, 10, 10]
+  expect mode.in_steps(nodes, chain(3), 5, :up).values == [-10, 10, 15]
 }
 
 test "a step of 1 gives whole numbers" {
   nodes = weighted([(3, 1), (8, 2), (6, 1)])
-  expect in_steps(each(Mode.all), nodes, chain(3), 1, :ceiling).values == [3, 8, 8]
+  expect each(Mode.all).in_steps(nodes, chain(3), 1, :ceiling).values == [3, 8, 8]
 }
 
 test "a step below 1 is refused, even with no nodes" {
   (mode, rounding) = (each(Mode.all), each(Round.all))
-  expect in_steps(mode, [], [], 5, rounding).values.is_empty()
-  expect in_steps(mode, [], [], each(0, -5), rounding) fails :step_not_positive
+  expect mode.in_steps([], [], 5, rounding).values.is_empty()
+  expect mode.in_steps([], [], each(0, -5), rounding) fails :step_not_positive
 }
 
 test "the fit's own failures come before a bad step" {
   mode = each(Mode.all)
-  expect in_steps(mode, weighted([(1, 0)]), [], 0, :floor) fails :weight_not_positive(0)
-  expect in_steps(mode, unweighted([1]), chain(2), 0, :floor) fails :edge_out_of_range(0)
-  expect in_steps(
-    mode,
+  expect mode.in_steps(weighted([(1, 0)]), [], 0, :floor) fails :weight_not_positive(0)
+  expect mode.in_steps(unweighted([1]), chain(2), 0, :floor) fails :edge_out_of_range(0)
+  expect mode.in_steps(
     [Node { value: 1, floor: 2, ceiling: 1 }],
     [],
     0,
@@ -72,10 +63,8 @@ test "the fit's own failures come before a bad step" {
 
 test "a rounded value has to fit in 64 bits" {
   (mode, nodes) = (each(Mode.all), unweighted([0, Int.max_value(), Int.max_value()]))
-  expect in_steps(mode, nodes, [], 10, :down).values
-    == [0, 9223372036854775800, 9223372036854775800]
-  expect in_steps(
-    mode,
+  expect mode.in_steps(nodes, [], 10, :down).values == [0, 9223372036854775800, 9223372036854775800]
+  expect mode.in_steps(
     nodes,
     [],
     10,
@@ -85,22 +74,22 @@ test "a rounded value has to fit in 64 bits" {
 
 test "a price that's held at its cost isn't rounded below it" {
   nodes = [Node { value: 1120, floor: 1112 }, Node { value: 1000 }, Node { value: 1112 }]
-  stepped = in_steps(each(Mode.all), nodes, chain(2), 5, :half_even)
+  stepped = each(Mode.all).in_steps(nodes, chain(2), 5, :half_even)
   expect shown(stepped.exact) == "1112 1112 1112"
   expect stepped.values == [1115, 1115, 1110]
 }
 
 test "a ceiling outranks rounding toward 0, for the nodes that it holds down" {
   nodes = [Node { value: -8 }, Node { value: -14, ceiling: -11 }, Node { value: -11 }]
-  stepped = in_steps(each(Mode.all), nodes, chain(2), 5, :down)
+  stepped = each(Mode.all).in_steps(nodes, chain(2), 5, :down)
   expect shown(stepped.exact) == "-11 -11 -11"
   expect stepped.values == [-15, -15, -10]
 }
 
 test "a price that's fixed between two multiples is refused" {
   (mode, nodes) = (each(Mode.all), [Node { value: 1100, floor: 1112, ceiling: 1112 }])
-  expect in_steps(mode, nodes, [], 2, :half_even).values == [1112]
-  expect in_steps(mode, nodes, [], 5, :half_even) fails :no_multiple_between(Clash {
+  expect mode.in_steps(nodes, [], 2, :half_even).values == [1112]
+  expect mode.in_steps(nodes, [], 5, :half_even) fails :no_multiple_between(Clash {
     floor_node: 0,
     floor: 1112,
     ceiling_node: 0,
@@ -111,8 +100,8 @@ test "a price that's fixed between two multiples is refused" {
 
 test "a floor outranks rounding toward negative infinity" {
   (mode, node) = (each(Mode.all), Node { value: 1100, floor: 1112 })
-  expect in_steps(mode, [node], [], 5, :floor).values == [1115]
-  expect in_steps(mode, [Node { ..node, ceiling: 1112 }], [], 5, :floor) fails :no_multiple_between(
+  expect mode.in_steps([node], [], 5, :floor).values == [1115]
+  expect mode.in_steps([Node { ..node, ceiling: 1112 }], [], 5, :floor) fails :no_multiple_between(
     _
   )
 }
@@ -120,20 +109,20 @@ test "a floor outranks rounding toward negative infinity" {
 type SmallStep = Int where 1 <= it <= 5
 
 test "without limits, the values agree with the model" (
-  small: [SmallNode; node_count],
+  small: [SmallNode; small_count],
   pairs: Pairs,
   mode: Mode,
   step: SmallStep,
 ) {
   (nodes, edges) = (small.map(drawn => drawn.node()), model.edges_of(pairs))
   rounding = each(Round.all)
-  stepped = in_steps(mode, nodes, edges, step, rounding)
+  stepped = mode.in_steps(nodes, edges, step, rounding)
   expect stepped.exact == mode.fit(nodes, edges)
   expect model.in_steps(stepped.exact.values, nodes, edges, step, rounding) == stepped.values
 }
 
 test "with limits, the values agree with the model, and are refused just when it finds none" (
-  small: [SmallNode; node_count],
+  small: [SmallNode; small_count],
   pairs: Pairs,
   seed: u64,
   mode: Mode,
@@ -145,7 +134,7 @@ test "with limits, the values agree with the model, and are refused just when it
   for step in 1..=5 {
     for rounding in Round.all {
       expected = model.in_steps(fit.values, nodes, edges, step, rounding)
-      stepped = in_steps(mode, nodes, edges, step, rounding) catch :no_multiple_between(clash) {
+      stepped = mode.in_steps(nodes, edges, step, rounding) catch :no_multiple_between(clash) {
         expect expected is none
         expect_clash(clash, nodes, edges, step)
         continue
@@ -176,7 +165,7 @@ test "larger graphs get near multiples that break no edge or limit" (
   rounding: Round,
 ) {
   var rng = random.new(seed)
-  (drawn, edges) = random_limited_graph(edit rng, 60)
+  (drawn, edges) = random_limited_graph(edit rng, larger_count)
 
   // There's no clash with one kind of limit, or with room for a multiple between the two kinds.
   nodes = match rng.below(3) {
@@ -188,7 +177,7 @@ test "larger graphs get near multiples that break no edge or limit" (
   has_both =
     nodes.any(node => node.floor is not none) and nodes.any(node => node.ceiling is not none)
   step = rng.between(1, if has_both or rng.below(2) == 0 { 10 } else { 1 << 61 })
-  stepped = in_steps(mode, nodes, edges, step, rounding)
+  stepped = mode.in_steps(nodes, edges, step, rounding)
   expect model.satisfy_edges_and_limits(stepped.values, nodes, edges)
   for at, value in stepped.exact.values {
     multiple = stepped.values[at]

@@ -1,7 +1,6 @@
 import isotonic { Fraction, least_squares, least_worst_change }
 import random
-import ./helpers { shown, unweighted, weighted }
-import ./larger { random_edges, random_nodes }
+import ./helpers { larger_count, random_graph, shown, unweighted, weighted }
 import ./model { Ratio }
 import ./shapes { arrows, chain }
 
@@ -25,8 +24,7 @@ test "two fits with the same worst change can have different totals" {
 
 test "the total change agrees with adding up the nodes one by one" (seed: u64) {
   var rng = random.new(seed)
-  nodes = random_nodes(edit rng, [3, 1000, 1 << 61][rng.below(3)])
-  edges = random_edges(edit rng)
+  (nodes, edges) = random_graph(edit rng, larger_count)
   expect least_squares(nodes, edges).total_change() == Fraction(0)
 
   fit = least_worst_change(nodes, edges)

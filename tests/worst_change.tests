@@ -1,7 +1,7 @@
 import isotonic { Edge, Fraction, Node, least_squares, least_worst_change }
 import random
 import ./helpers { random_limited_graph, shown, unweighted, weighted }
-import ./model { LargeNode, Pairs, Ratio, SmallNode, node_count }
+import ./model { LargeNode, Pairs, Ratio, SmallNode, small_count }
 import ./shapes { arrows, chain }
 
 test "an outlier is met halfway, however many nodes it's up against" {
@@ -96,7 +96,7 @@ fn expect_as_model(nodes: [Node], edges: [Edge]) {
   expect Ratio.of(fit.worst_change).compare(least) == 0
   expect edges.all(edge => fit.values[edge.from].compare(fit.values[edge.to]) <= 0)
 
-  all = List.filled_by(node_count, node => node)
+  all = List.filled_by(small_count, node => node)
   picked = model.worst_change_values(nodes, edges)
   for node, value in fit.values {
     expect Ratio.of(value).compare(picked[node]) == 0
@@ -112,18 +112,18 @@ fn expect_as_model(nodes: [Node], edges: [Edge]) {
   }
 }
 
-test "small numbers agree with the formula" (nodes: [SmallNode; node_count], pairs: Pairs) {
+test "small numbers agree with the formula" (nodes: [SmallNode; small_count], pairs: Pairs) {
   expect_as_model(nodes.map(drawn => drawn.node()), model.edges_of(pairs))
 }
 
-test "large numbers agree with the formula" (nodes: [LargeNode; node_count], pairs: Pairs) {
+test "large numbers agree with the formula" (nodes: [LargeNode; small_count], pairs: Pairs) {
   expect_as_model(nodes.map(drawn => drawn.node()), model.edges_of(pairs))
 }
 
 test "a fit with limits agrees with the formula" (seed: u64) {
   var rng = random.new(seed)
   for _ in 0..10 {
-    (nodes, edges) = random_limited_graph(edit rng, node_count)
+    (nodes, edges) = random_limited_graph(edit rng, small_count)
     expect_as_model(nodes, edges)
   }
 }
@@ -131,11 +131,11 @@ test "a fit with limits agrees with the formula" (seed: u64) {
 // Random graphs seldom have two separate conflicts with a tie between them.
 test "every chain of three levels agrees with the formula" {
   (levels, weights) = ([0, 10, 90], each([1, 9, 1, 1, 9, 1], [9, 1, 1, 9, 1, 9]))
-  for code in 0..levels.size.pow(node_count) {
-    nodes = List.filled_by(node_count, at => {
+  for code in 0..levels.size.pow(small_count) {
+    nodes = List.filled_by(small_count, at => {
       Node { value: levels[code / levels.size.pow(at) % levels.size], weight: weights[at] }
     })
 
-    expect_as_model(nodes, chain(node_count))
+    expect_as_model(nodes, chain(small_count))
   }
 }
