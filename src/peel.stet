@@ -15,7 +15,8 @@ import ./whole { Whole }
 // This keeps peeling linear. Missing a longer detour can only make it get stuck.
 const longest_detour = 64
 
-// An edge as it's seen from one of its ends.
+// The last edge into or out of a node that's peeled, and the node that was at its other end just
+// then. The edge may have been stretched past earlier nodes, so that needn't be its original end.
 data Link { edge: u32, neighbor: u32 }
 
 // A node, and the edges that it still had when it was peeled.
@@ -125,6 +126,10 @@ fn Remainder.peel(edit self, node: u32) -> Step {
 // Whether one node still leads to another, by way of nodes that have no other way out or no other
 // way in. In a table, that's the other way around the square whose corner was just peeled, or
 // around several squares if the edges between them are missing.
+//
+// A long way around runs along the next line, whose nodes may have edges to or from a third. An
+// edge to it stops the walk forward, and an edge from it stops the walk back, so both walks are
+// needed.
 fn Remainder.has_detour(self, from: u32, to: u32) -> Bool {
   first = @only_successor(from) else return false
   last = @only_predecessor(to) else return false

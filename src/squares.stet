@@ -8,9 +8,10 @@
 // the nodes that belong below it and above it, and the rest stay right at it.
 
 import ./checks { Restraint }
-import ./cut { Cut, minimum_cut }
+import ./cut { Cut }
 import ./fraction { Fraction }
 import ./input { Edge, Node, nearest_allowed, pull }
+import ./minimum_cut { minimum_cut }
 import ./part { Part }
 import ./whole { Whole }
 

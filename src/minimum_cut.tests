@@ -1,4 +1,5 @@
 import random
+import ./input { Edge }
 import /tests/model { Index, has_node, small_count }
 import /tests/shapes { arrows, linked_lines, part_of_table, scrambled, tree }
 
@@ -37,14 +38,14 @@ test "the upper side is the largest of the best sets that no edge leaves" (
   (wholes, edges) = (surpluses.map(n => Whole(n)), model.edges_of(pairs))
   for cut in [
     minimum_cut(wholes, Part.of_all(small_count, edges).with_implied_edges_flagged()),
-    searched_cut(wholes, edges),
+    push_relabel.cut(wholes, edges),
   ] {
     expect cut.is_upper == List.filled_by(small_count, node => has_node(best.1, node))
     expect_settled(cut, wholes, edges)
   }
 }
 
-test "trees and parts of tables are peeled, and get the cut that a search finds" (seed: u64) {
+test "trees and parts of tables are peeled, and get the cut that push-relabel finds" (seed: u64) {
   var rng = random.new(seed)
   (width, size) = (rng.between(1, 12), rng.between(1, 100))
   shape = match each(Shape.all) {
@@ -59,13 +60,13 @@ test "trees and parts of tables are peeled, and get the cut that a search finds"
 
   plan = peel.plan(Part.of_all(size, edges)) else panic("peeling got stuck")
   cut = plan.cut(surpluses)
-  expect cut.is_upper == searched_cut(surpluses, edges).is_upper
+  expect cut.is_upper == push_relabel.cut(surpluses, edges).is_upper
   expect_settled(cut, surpluses, edges)
 }
 
 test "flow is taken back to make room for a surplus that has only one way out" {
   edges = arrows([(0, 2), (0, 3), (1, each(2, 3))])
-  cut = searched_cut([5, 5, -5, -5].map(n => Whole(n)), edges)
+  cut = push_relabel.cut([5, 5, -5, -5].map(n => Whole(n)), edges)
   expect cut.is_upper == [true, true, true, true]
   expect cut.flows == (if edges[2].to == 2 { [0, 5, 5] } else { [5, 0, 5] }).map(n => Whole(n))
 }
