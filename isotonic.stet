@@ -129,14 +129,14 @@ pub fn least_squares_in_steps(
 ) -> SteppedFit fails Problem | StepProblem {
   claim if succeeds { identical(result.exact, least_squares(nodes, edges)) }
   claim if succeeds {
-    steps.is_right(result.values, result.exact.values, nodes, edges, step, rounding)
+    rules.is_right(result.values, result.exact.values, nodes, edges, step, rounding)
   }
 
   claim if fails Problem(problem) { input.is_first_problem(problem, nodes, edges) }
   claim if fails StepProblem(problem) {
     input.is_valid(nodes, edges)
       and rules.can_be_met(nodes, edges)
-      and steps.is_first_problem(
+      and rules.is_first_step_problem(
         problem,
         least_squares(nodes, edges).values,
         nodes,
@@ -160,14 +160,14 @@ pub fn least_worst_change_in_steps(
 ) -> SteppedFit fails Problem | StepProblem {
   claim if succeeds { identical(result.exact, least_worst_change(nodes, edges)) }
   claim if succeeds {
-    steps.is_right(result.values, result.exact.values, nodes, edges, step, rounding)
+    rules.is_right(result.values, result.exact.values, nodes, edges, step, rounding)
   }
 
   claim if fails Problem(problem) { input.is_first_problem(problem, nodes, edges) }
   claim if fails StepProblem(problem) {
     input.is_valid(nodes, edges)
       and rules.can_be_met(nodes, edges)
-      and steps.is_first_problem(
+      and rules.is_first_step_problem(
         problem,
         least_worst_change(nodes, edges).values,
         nodes,

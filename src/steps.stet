@@ -37,48 +37,6 @@ StepProblem is Shown {
   }
 }
 
-// Whether these multiples are near the values, satisfy every edge and limit, and are rounded as
-// asked wherever the limits allow.
-pub spec fn is_right(
-  multiples: [Int],
-  values: [Fraction],
-  nodes: [Node],
-  edges: [Edge],
-  step: Int,
-  rounding: Round,
-) -> Bool {
-  rules.are_near_multiples(multiples, values, step)
-    and Rival { units: multiples, scale: 1 }.is_feasible(nodes, edges)
-    and rules.all_round_in_range(values, step, rounding)
-    and rules.are_rounded_where_allowed(multiples, values, nodes, edges, step, rounding)
-    and (rules.are_rounded(multiples, values, step, rounding) or not rules.has_no_limits(nodes))
-}
-
-// Whether this is a reason to refuse, and no other kind of reason comes before it. Of the values
-// that a limit turns out of range, and of several clashes, this doesn't say which is named.
-pub spec fn is_first_problem(
-  problem: StepProblem,
-  values: [Fraction],
-  nodes: [Node],
-  edges: [Edge],
-  step: Int,
-  rounding: Round,
-) -> Bool {
-  match problem {
-    :step_not_positive => step <= 0
-    :rounded_out_of_range(at) => if rules.all_round_in_range(values, step, rounding) {
-      rules.is_forced_out_of_range(at, nodes, edges, step)
-    } else {
-      0 <= at < values.size
-        and rules.all_round_in_range(values[..at], step, rounding)
-        and not values[at].rounds_in_range(step, rounding)
-    }
-    :no_multiple_between(clash) => rules.all_round_in_range(values, step, rounding)
-      and rules.is_real_in_steps(clash, nodes, edges, step)
-      and not rules.can_be_met_in_steps(nodes, edges, step)
-  }
-}
-
 pub fn round(
   values: [Fraction],
   nodes: [Node],
@@ -89,9 +47,9 @@ pub fn round(
   proved require input.is_valid(nodes, edges), values.size == nodes.size
   proved require rules.satisfies(values, edges)
 
-  claim if succeeds { is_right(result, values, nodes, edges, step, rounding) }
+  claim if succeeds { rules.is_right(result, values, nodes, edges, step, rounding) }
   claim if fails problem {
-    is_first_problem(problem, values, nodes, edges, step, rounding)
+    rules.is_first_step_problem(problem, values, nodes, edges, step, rounding)
   }
 
   if step <= 0 { fail StepProblem.step_not_positive }
