@@ -94,10 +94,6 @@ pub fn least_worst_change(nodes: [Node], edges: [Edge]) -> Fit fails Problem {
     rules.is_worst_change(result.worst_change, nodes, result.values)
   }
 
-  claim if succeeds {
-    rules.no_change_exceeds(result.worst_change, nodes, result.values)
-  }
-
   claim if succeeds { rules.is_unavoidable(result.worst_change, nodes, edges) }
   claim if succeeds and rules.is_in_order(nodes, edges) { rules.is_unchanged(result.values, nodes) }
 

@@ -41,13 +41,17 @@ pub spec fn is_tightening(tight: [Node], nodes: [Node], edges: [Edge]) -> Bool {
     }
 }
 
-// Whether the two nodes have the limits that a clash names, and its path leads from the higher to
-// the lower.
-pub spec fn is_real(clash: Clash, nodes: [Node], edges: [Edge]) -> Bool {
+// Whether the two nodes have the limits that a clash names, and its path leads from the floor to
+// the ceiling.
+pub spec fn leads_from_floor_to_ceiling(clash: Clash, nodes: [Node], edges: [Edge]) -> Bool {
   0 <= clash.floor_node < nodes.size
     and 0 <= clash.ceiling_node < nodes.size
     and nodes[clash.floor_node].floor == clash.floor
     and nodes[clash.ceiling_node].ceiling == clash.ceiling
-    and clash.floor > clash.ceiling
     and is_path(clash.path, edges, clash.floor_node, clash.ceiling_node)
+}
+
+// Whether a clash names a floor that reaches a ceiling, and is above it.
+pub spec fn is_real(clash: Clash, nodes: [Node], edges: [Edge]) -> Bool {
+  leads_from_floor_to_ceiling(clash, nodes, edges) and clash.floor > clash.ceiling
 }

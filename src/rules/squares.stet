@@ -29,8 +29,7 @@ pub spec fn takes_its_mean(block: Block, values: [Fraction], nodes: [Node]) -> B
   values.size == nodes.size
     and block.nodes.size > 0
     and (every id in block.nodes { 0 <= id < nodes.size and values[id] == block.value })
-    and block.value.top.exact() * block.nodes.sum(id => nodes[id].weight)
-      == block.value.bottom.exact() * block.nodes.sum(id => nodes[id].weight * nodes[id].value)
+    and gain(block.value, block.nodes, nodes) == 0
 }
 
 pub spec fn all_take_their_means(fit: Fit, nodes: [Node]) -> Bool {
@@ -54,7 +53,7 @@ pub spec fn is_nearest_its_mean(block: Block, values: [Fraction], nodes: [Node])
   takes_its_mean(block, values, nodes) or is_kept_from_its_mean(block, values, nodes)
 }
 
-// The weighted total of the values units[node] / scale, times scale.
+// The sum of each node's weight times its entry in `units`.
 pub spec fn total(nodes: [Node], units: [Int]) -> Int {
   require units.size == nodes.size
 

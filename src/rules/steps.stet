@@ -103,16 +103,9 @@ pub spec fn is_forced_out_of_range(at: Int, nodes: [Node], edges: [Edge], step: 
   }
 }
 
-// Whether the two nodes have the limits that a clash names, its path leads from the floor to the
-// ceiling, and no multiple of the step is within both.
+// Whether a clash names a floor that reaches a ceiling, and no multiple of the step is within both.
 pub spec fn is_real_in_steps(clash: Clash, nodes: [Node], edges: [Edge], step: Int) -> Bool {
-  step > 0
-    and 0 <= clash.floor_node < nodes.size
-    and 0 <= clash.ceiling_node < nodes.size
-    and nodes[clash.floor_node].floor == clash.floor
-    and nodes[clash.ceiling_node].ceiling == clash.ceiling
-    and (every n: Int {
-      if clash.floor <= n <= clash.ceiling { n % step != 0 }
-    })
-    and is_path(clash.path, edges, clash.floor_node, clash.ceiling_node)
+  step > 0 and leads_from_floor_to_ceiling(clash, nodes, edges) and every n: Int {
+    if clash.floor <= n <= clash.ceiling { n % step != 0 }
+  }
 }
