@@ -68,7 +68,7 @@ pub fn least_squares(nodes: [Node], edges: [Edge]) -> Fit fails Problem {
     panic("a block could be nearer its mean")
   }
 
-  proof rules.a_fit_meets_them(answer.values, nodes, edges)
+  proof rules.a_fit_shows_limits_can_be_met(answer.values, nodes, edges)
   proof rules.tightening_keeps_closest(answer.values, tight, nodes, edges)
   proof rules.means_keep_total(answer, nodes, edges)
   proof rules.closest_leaves_order_alone(answer.values, nodes, edges)
@@ -109,7 +109,7 @@ pub fn least_worst_change(nodes: [Node], edges: [Edge]) -> Fit fails Problem {
     panic("the fit's worst change isn't the least")
   }
 
-  proof rules.a_fit_meets_them(answer.values, nodes, edges)
+  proof rules.a_fit_shows_limits_can_be_met(answer.values, nodes, edges)
   proof rules.tightening_keeps_unavoidable(answer.worst_change, tight, nodes, edges)
   proof rules.least_change_leaves_order_alone(answer.worst_change, answer.values, nodes, edges)
   answer
@@ -125,7 +125,7 @@ pub fn least_squares_in_steps(
 ) -> SteppedFit fails Problem | StepProblem {
   claim if succeeds { identical(result.exact, least_squares(nodes, edges)) }
   claim if succeeds {
-    rules.is_right(result.values, result.exact.values, nodes, edges, step, rounding)
+    rules.is_rounded_within_limits(result.values, result.exact.values, nodes, edges, step, rounding)
   }
 
   claim if fails Problem(problem) { input.is_first_problem(problem, nodes, edges) }
@@ -156,7 +156,7 @@ pub fn least_worst_change_in_steps(
 ) -> SteppedFit fails Problem | StepProblem {
   claim if succeeds { identical(result.exact, least_worst_change(nodes, edges)) }
   claim if succeeds {
-    rules.is_right(result.values, result.exact.values, nodes, edges, step, rounding)
+    rules.is_rounded_within_limits(result.values, result.exact.values, nodes, edges, step, rounding)
   }
 
   claim if fails Problem(problem) { input.is_first_problem(problem, nodes, edges) }

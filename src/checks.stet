@@ -1,5 +1,5 @@
-// Checks of an answer, which run on every call. The searches that find an answer aren't proved, but
-// these are, so a bug in a search is a panic and never a wrong value.
+// Checks of an answer, which run on every call. The solvers that find an answer aren't proved, but
+// these are, so a bug in a solver is a panic and never a wrong value.
 
 part proofs/squares, proofs/worst_change
 
@@ -122,10 +122,10 @@ pub fn is_nearest_its_mean(block: Block, values: [Fraction], nodes: [Node]) -> B
     total = total.add(Whole(nodes[member].weight).mul(Whole(nodes[member].value)))
   }
 
-  side = block.value.top.mul(weight).compare(block.value.bottom.mul(total))
-  side == 0
-    or (side > 0 and block.nodes.any(id => block.value.is_at(nodes[id].floor)))
-    or (side < 0 and block.nodes.any(id => block.value.is_at(nodes[id].ceiling)))
+  from_mean = block.value.top.mul(weight).compare(block.value.bottom.mul(total))
+  from_mean == 0
+    or (from_mean > 0 and block.nodes.any(id => block.value.is_at(nodes[id].floor)))
+    or (from_mean < 0 and block.nodes.any(id => block.value.is_at(nodes[id].ceiling)))
 }
 
 // Whether `path`, which lists edges by index, leads between two nodes that can't meet with changes
@@ -136,7 +136,7 @@ pub fn is_forced(worst: Fraction, nodes: [Node], edges: [Edge], path: [Int]) -> 
   claim if result { rules.is_unavoidable(worst, nodes, edges) }
 
   if worst.top.sign() == 0 { return true }
-  if path.is_empty() or not path.all(step => 0 <= step < edges.size) { return false }
+  if path.is_empty() or not path.all(index => 0 <= index < edges.size) { return false }
 
   (from, to) = (edges[path[0]].from, edges[path[path.size - 1]].to)
   if not is_path(path, edges, from, to) { return false }
@@ -175,15 +175,15 @@ pub fn is_forced_by_limit(worst: Fraction, nodes: [Node]) -> Bool {
   false
 }
 
-pub fn is_path(steps: [Int], edges: [Edge], from: Int, to: Int) -> Bool {
-  claim if result { rules.is_path(steps, edges, from, to) }
+pub fn is_path(path: [Int], edges: [Edge], from: Int, to: Int) -> Bool {
+  claim if result { rules.is_path(path, edges, from, to) }
 
   var reached = from
-  for at, step in steps {
-    invariant rules.is_path(steps[..at], edges, from, reached)
+  for at, index in path {
+    invariant rules.is_path(path[..at], edges, from, reached)
 
-    if not (0 <= step < edges.size) or edges[step].from != reached { return false }
-    reached = edges[step].to
+    if not (0 <= index < edges.size) or edges[index].from != reached { return false }
+    reached = edges[index].to
   }
 
   reached == to

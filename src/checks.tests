@@ -76,7 +76,7 @@ test "a limit only forces the change that it takes to reach it" {
   expect not is_forced_by_limit(Fraction(1), [Node { value: 0, floor: -9, ceiling: 9 }])
 }
 
-test "a limit only holds a node that's at it, and only from one side" {
+test "a limit only holds a node that's at it, and only in one direction" {
   sevens = [Fraction(7), Fraction(7)]
   block = Block { value: Fraction(7), nodes: [0, 1], edges: [0] }
   held = [Node { ..crossed[0], floor: 7 }, crossed[1]]

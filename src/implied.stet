@@ -8,7 +8,7 @@ import ./input { Edge }
 
 const no_node: u32 = 0xffff_ffff
 
-// What's known of where a node leads.
+// What's known of where one node leads.
 data Place {
   // Nodes are strung into lines, in which each leads to the next. A line is named by its last node.
   line: u32,
@@ -18,7 +18,8 @@ data Place {
   second: u32? = none,
 }
 
-type Search {
+// What's been learned so far of where all the nodes lead.
+type Survey {
   places: List<Place>,
   // The latest node that was found to lead into each line, and to reach each node by two edges.
   line_visitors: List<u32>,
@@ -29,7 +30,7 @@ type Search {
 pub fn implied_edges(node_count: Size, edges: [Edge]) -> List<Bool> {
   network = graph.Network.from_edges(node_count, edges.map(edge => (edge.from, edge.to)))
     else panic("the edges have been validated")
-  var search = Search {
+  var survey = Survey {
     places: List.filled_by(node_count, node => Place { line: u32(node) }),
     line_visitors: List.filled(node_count, no_node),
     node_visitors: List.filled(node_count, no_node),
@@ -48,9 +49,9 @@ pub fn implied_edges(node_count: Size, edges: [Edge]) -> List<Bool> {
 
     exits.sort_by(((to, _)) => components.labels[to])
     for (to, index) in reverse exits {
-      is_implied[index] = search.has_reached(from, to)
-      if not is_implied[index] { search.keep(from, to) }
-      search.visit(from, to)
+      is_implied[index] = survey.has_reached(from, to)
+      if not is_implied[index] { survey.keep(from, to) }
+      survey.visit(from, to)
     }
   }
 
@@ -59,11 +60,11 @@ pub fn implied_edges(node_count: Size, edges: [Edge]) -> List<Bool> {
 
 // Whether the edges that were visited from a node already lead to another. They have to be visited
 // nearest first, so that the first edge into a line leads to the ends of all the later ones.
-fn Search.has_reached(self, from: u32, to: u32) -> Bool {
+fn Survey.has_reached(self, from: u32, to: u32) -> Bool {
   @line_visitors[@places[to].line] == from or @node_visitors[to] == from
 }
 
-fn Search.visit(edit self, from: u32, to: u32) {
+fn Survey.visit(edit self, from: u32, to: u32) {
   place = @places[to]
   @line_visitors[place.line] = from
   if place.first is some(node) { @node_visitors[node] = from }
@@ -71,7 +72,7 @@ fn Search.visit(edit self, from: u32, to: u32) {
 }
 
 // Records a needed edge. A node goes at the front of its nearest successor's line, if that's free.
-fn Search.keep(edit self, from: u32, to: u32) {
+fn Survey.keep(edit self, from: u32, to: u32) {
   if @places[from].first is none {
     @places[from].first = to
     if @places[to].is_first_in_line {

@@ -84,7 +84,7 @@ pub spec fn is_first_problem(problem: Problem, nodes: [Node], edges: [Edge]) -> 
     :edge_out_of_range(at) => 0 <= at < edges.size <= 1 << 30
       and not are_in_range([edges[at]], nodes.size)
       and is_valid(nodes, edges[..at])
-    :limits_clash(clash) => is_valid(nodes, edges) and rules.is_real(clash, nodes, edges)
+    :limits_clash(clash) => is_valid(nodes, edges) and rules.is_real_clash(clash, nodes, edges)
   }
 }
 

@@ -10,14 +10,14 @@ import ./input { Clash, Edge, Node, Problem }
 import ./reach { shortest_path }
 import ./rules
 
-type Side = floor | ceiling
+type LimitKind = floor | ceiling
 
-fn Side.limit(self, node: Node) -> Int? {
+fn LimitKind.limit(self, node: Node) -> Int? {
   if self is :floor { node.floor } else { node.ceiling }
 }
 
 // An edge's ends, in the order that this kind of limit passes through them.
-fn Side.ends(self, edge: Edge) -> (Int, Int) {
+fn LimitKind.ends(self, edge: Edge) -> (Int, Int) {
   if self is :floor { (edge.from, edge.to) } else { (edge.to, edge.from) }
 }
 
@@ -28,7 +28,7 @@ pub fn tightened(nodes: [Node], edges: [Edge]) -> List<Node>? fails Problem {
 
   claim if succeeds and result is some(tight) { rules.is_tightening(tight, nodes, edges) }
   claim if fails problem {
-    problem is :limits_clash(clash) and rules.is_real(clash, nodes, edges)
+    problem is :limits_clash(clash) and rules.is_real_clash(clash, nodes, edges)
   }
 
   claim if fails { not rules.can_be_met(nodes, edges) }
@@ -60,13 +60,13 @@ pub fn tightened(nodes: [Node], edges: [Edge]) -> List<Node>? fails Problem {
 }
 
 // Whether the edges keep each node at or above its source, or for ceilings, at or below it.
-spec fn are_bound_by(found: [Int?], side: Side, edges: [Edge]) -> Bool {
+spec fn are_bound_by(found: [Int?], kind: LimitKind, edges: [Edge]) -> Bool {
   every rival: rules.Rival {
     if rival.is_allowed(found.size, edges) {
       every node, entry in found {
         if entry is some(source) {
           0 <= source < found.size
-            and if side is :floor {
+            and if kind is :floor {
               rival.units[source] <= rival.units[node]
             } else {
               rival.units[node] <= rival.units[source]
@@ -78,16 +78,16 @@ spec fn are_bound_by(found: [Int?], side: Side, edges: [Edge]) -> Bool {
 }
 
 // For each node, the one whose limit is the tightest that reaches it, or the first if several tie.
-fn sources(side: Side, nodes: [Node], edges: [Edge]) -> List<Int?> {
-  claim result.size == nodes.size and are_bound_by(result, side, edges)
+fn sources(kind: LimitKind, nodes: [Node], edges: [Edge]) -> List<Int?> {
+  claim result.size == nodes.size and are_bound_by(result, kind, edges)
 
-  network = graph.Network.from_edges(nodes.size, edges.map(edge => side.ends(edge)))
+  network = graph.Network.from_edges(nodes.size, edges.map(edge => kind.ends(edge)))
     else panic("the edges have been validated")
 
   // The first limit to get to a node is its tightest, so each node is only visited once.
   var found = List<Int?>.filled(nodes.size, none), pending = List<Int>()
-  for start in tightest_first(side, nodes) {
-    invariant are_bound_by(found, side, edges)
+  for start in tightest_first(kind, nodes) {
+    invariant are_bound_by(found, kind, edges)
 
     if found[start] is not none { continue }
 
@@ -95,7 +95,7 @@ fn sources(side: Side, nodes: [Node], edges: [Edge]) -> List<Int?> {
     pending.push(start)
     while pending.pop() is some(node) {
       for index in network.out_edges(node) {
-        (near, far) = side.ends(edges[index])
+        (near, far) = kind.ends(edges[index])
         if found[far] is none {
           found[far] = found[near]
           pending.push(far)
@@ -107,12 +107,12 @@ fn sources(side: Side, nodes: [Node], edges: [Edge]) -> List<Int?> {
   found
 }
 
-fn tightest_first(side: Side, nodes: [Node]) -> List<Int> {
+fn tightest_first(kind: LimitKind, nodes: [Node]) -> List<Int> {
   var ranked = List<(Int, Int)>()
   for index, node in nodes {
     // Flipping the bits reverses the order, and unlike negating, it can't overflow.
-    if side.limit(node) is some(limit) {
-      ranked.push((if side is :floor { ~limit } else { limit }, index))
+    if kind.limit(node) is some(limit) {
+      ranked.push((if kind is :floor { ~limit } else { limit }, index))
     }
   }
 

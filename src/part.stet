@@ -35,7 +35,7 @@ pub fn Part.with_implied_edges_flagged(take self) -> Part {
   self
 }
 
-// Where one of the part's nodes is in node_ids. They ascend, so a binary search finds it.
+// Where one of the part's nodes is in node_ids. They ascend, so it can be found by halving.
 pub fn Part.position_of(self, id: Int) -> Int { @node_ids.partition_point(other => other < id) }
 
 // The same part, with every edge turned around.

@@ -20,7 +20,7 @@ const longest_detour = 64
 data Link { edge: u32, neighbor: u32 }
 
 // A node, and the edges that it still had when it was peeled.
-data Step {
+data PeeledNode {
   node: u32,
   previous: Link?,
   next: Link?,
@@ -29,12 +29,12 @@ data Step {
 }
 
 // The way that the node hands over this surplus or shortage, if it can.
-fn Step.outlet(self, surplus: Whole) -> Link? {
+fn PeeledNode.outlet(self, surplus: Whole) -> Link? {
   if surplus.sign() < 0 { @previous } else { @next }
 }
 
 // An order in which a whole graph can be peeled.
-pub type Plan { steps: List<Step>, edge_count: Size }
+pub type Plan { order: List<PeeledNode>, edge_count: Size }
 
 // Returns none if peeling gets stuck. It leaves out the edges that are implied by the others.
 pub fn plan(part: Part) -> Plan? {
@@ -44,41 +44,41 @@ pub fn plan(part: Part) -> Plan? {
     if not tag.is_implied { rest.attach(u32(index)) }
   }
 
-  var steps = List<Step>(), pending = List<u32>()
+  var order = List<PeeledNode>(), pending = List<u32>()
   for start in 0..node_count {
     pending.push(u32(start))
     while pending.pop() is some(node) {
       if not rest.nodes[node].can_be_peeled() { continue }
 
-      step = rest.peel(node)
-      if step.previous is some(link) { pending.push(link.neighbor) }
-      if step.next is some(link) { pending.push(link.neighbor) }
-      steps.push(step)
+      peeled = rest.peel(node)
+      if peeled.previous is some(link) { pending.push(link.neighbor) }
+      if peeled.next is some(link) { pending.push(link.neighbor) }
+      order.push(peeled)
     }
   }
 
   if rest.nodes.any(node => node.outgoing.count > 0) { return none }
-  Plan { steps, edge_count: part.edges.size }
+  Plan { order, edge_count: part.edges.size }
 }
 
 pub fn Plan.cut(self, take surpluses: List<Whole>) -> Cut {
   // This leaves each node with what it had gathered by the time that it was peeled.
-  for step in @steps {
-    if step.outlet(surpluses[step.node]) is some(link) {
-      surpluses[link.neighbor] = surpluses[link.neighbor].add(surpluses[step.node])
+  for peeled in @order {
+    if peeled.outlet(surpluses[peeled.node]) is some(link) {
+      surpluses[link.neighbor] = surpluses[link.neighbor].add(surpluses[peeled.node])
     }
   }
 
   var is_upper = surpluses.map(surplus => surplus.sign() >= 0)
   var flows = List.filled(@edge_count, Whole(0))
-  for step in reverse @steps {
-    if step.is_bypassed and step.previous is some(previous) and step.next is some(next) {
+  for peeled in reverse @order {
+    if peeled.is_bypassed and peeled.previous is some(previous) and peeled.next is some(next) {
       flows[next.edge] = copy flows[previous.edge]
     }
 
-    if step.outlet(surpluses[step.node]) is some(link) {
-      is_upper[step.node] = is_upper[link.neighbor]
-      flows[link.edge] = flows[link.edge].add(surpluses[step.node].abs())
+    if peeled.outlet(surpluses[peeled.node]) is some(link) {
+      is_upper[peeled.node] = is_upper[link.neighbor]
+      flows[link.edge] = flows[link.edge].add(surpluses[peeled.node].abs())
     }
   }
 
@@ -109,18 +109,18 @@ fn Junction.can_be_peeled(self) -> Bool { max(@incoming.count, @outgoing.count) 
 // What's left of a graph. Its nodes lead to each other just as they did in the whole graph.
 data Remainder { edges: List<Edge>, nodes: List<Junction> }
 
-fn Remainder.peel(edit self, node: u32) -> Step {
+fn Remainder.peel(edit self, node: u32) -> PeeledNode {
   Junction { incoming, outgoing } = @nodes[node]
   previous = incoming.only().map(edge => Link { edge, neighbor: u32(@detach(edge).from) })
   next = outgoing.only().map(edge => Link { edge, neighbor: u32(@detach(edge).to) })
-  var step = Step { node, previous, next, is_bypassed: false }
+  var peeled = PeeledNode { node, previous, next, is_bypassed: false }
   if previous is some(from) and next is some(to) and not @has_detour(from.neighbor, to.neighbor) {
     @edges[from.edge].to = to.neighbor
     @attach(from.edge)
-    step.is_bypassed = true
+    peeled.is_bypassed = true
   }
 
-  step
+  peeled
 }
 
 // Whether one node still leads to another, by way of nodes that have no other way out or no other

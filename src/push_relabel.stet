@@ -24,13 +24,13 @@ type Flow {
   // A node's arcs are arcs[starts[node]..starts[node + 1]].
   starts: List<u32>,
   arcs: List<Arc>,
-  // Where each node resumes its search for an arc that leads downhill.
+  // Where each node goes on looking for an arc that leads downhill.
   next_arcs: List<u32>,
   // A height is never more than the number of arcs between the node and the nearest shortage.
   heights: List<u32>,
   surpluses: List<Whole>,
   flows: List<Whole>,
-  // Whether each flow is positive. Searches read this often, and it's much smaller than `flows`.
+  // Whether each flow is positive. This is read often, and it's much smaller than `flows`.
   is_used: List<Bool>,
   // Heights go stale as nodes are lifted one at a time, and a surplus then wanders. Lifting uses up
   // patience, filling a shortage earns some back, and when it runs out the heights are measured.
@@ -157,7 +157,7 @@ fn Flow.sweep(edit self, take active: List<u32>) -> List<u32> {
   lifted
 }
 
-// Pushes a node's surplus to neighbors that are one step lower, and adds those that this makes
+// Pushes a node's surplus to neighbors that are one lower in height, and adds those that this makes
 // active to `below`. Returns whether all of it went.
 fn Flow.drain(edit self, node: u32, edit below: List<u32>) -> Bool {
   for at in @next_arcs[node]..@starts[node + 1] {

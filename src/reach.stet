@@ -16,8 +16,8 @@ pub fn Reach.downward(node_count: Size, edges: [Edge]) -> Reach {
   Reach.along(node_count, edges.map(edge => (edge.to, edge.from)))
 }
 
-fn Reach.along(node_count: Size, steps: [(Int, Int)]) -> Reach {
-  links = graph.Graph.from_edges(node_count, steps) else panic("the edges have been validated")
+fn Reach.along(node_count: Size, pairs: [(Int, Int)]) -> Reach {
+  links = graph.Graph.from_edges(node_count, pairs) else panic("the edges have been validated")
   Reach { components: links.strongly_connected_components(), graph: links }
 }
 
@@ -43,9 +43,9 @@ pub fn Reach.best(self, is_better: fn(Int, Int) -> Bool) -> List<Int> {
 
 // The indexes of the fewest edges that lead from one node to another, which it has to reach.
 pub fn shortest_path(node_count: Size, edges: [Edge], from: Size, to: Size) -> List<Int> {
-  steps = edges.map(edge => (edge.from, edge.to))
-  network = graph.Network.from_edges(node_count, steps) else panic("the edges have been validated")
-  path = network.shortest_path(from, to, List.filled(steps.size, u32(1)))
+  pairs = edges.map(edge => (edge.from, edge.to))
+  network = graph.Network.from_edges(node_count, pairs) else panic("the edges have been validated")
+  path = network.shortest_path(from, to, List.filled(pairs.size, u32(1)))
     else panic("edges lead from one node to the other")
   path.edges.map(index => Int(index))
 }

@@ -17,11 +17,11 @@ pub spec fn satisfies(values: [Fraction], edges: [Edge]) -> Bool {
 }
 
 // Whether the edges with these indexes lead from one node to another, one after the other.
-pub spec fn is_path(steps: [Int], edges: [Edge], from: Int, to: Int) -> Bool {
-  last = steps.last() else return from == to
+pub spec fn is_path(path: [Int], edges: [Edge], from: Int, to: Int) -> Bool {
+  last = path.last() else return from == to
   0 <= last < edges.size
     and edges[last].to == to
-    and is_path(steps[..steps.size - 1], edges, from, edges[last].from)
+    and is_path(path[..path.size - 1], edges, from, edges[last].from)
 }
 
 // Any other values for the nodes. They're fractions of any size, written over one denominator, so

@@ -47,7 +47,10 @@ pub fn round(
   proved require input.is_valid(nodes, edges), values.size == nodes.size
   proved require rules.satisfies(values, edges)
 
-  claim if succeeds { rules.is_right(result, values, nodes, edges, step, rounding) }
+  claim if succeeds {
+    rules.is_rounded_within_limits(result, values, nodes, edges, step, rounding)
+  }
+
   claim if fails problem {
     rules.is_first_step_problem(problem, values, nodes, edges, step, rounding)
   }
@@ -61,7 +64,7 @@ pub fn round(
     multiples.push(multiple_at(values, index, step, rounding))
   }
 
-  proof rounded_list_is_right(multiples, values, nodes, edges, step, rounding)
+  proof rounded_list_is_near_and_in_order(multiples, values, nodes, edges, step, rounding)
   if meet_limits(multiples, nodes) { return multiples }
 
   spec asked = multiples
@@ -112,7 +115,8 @@ fn tightened_in_steps(nodes: [Node], edges: [Edge], step: Int) -> List<Node> {
 
   claim if succeeds { are_counts_within(result, nodes, edges, step) }
   claim if fails problem {
-    problem is :no_multiple_between(clash) and rules.is_real_in_steps(clash, nodes, edges, step)
+    problem is :no_multiple_between(clash)
+      and rules.is_real_clash_in_steps(clash, nodes, edges, step)
   }
 
   claim if fails { not rules.can_be_met_in_steps(nodes, edges, step) }

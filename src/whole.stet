@@ -153,7 +153,7 @@ pub fn sum_in_lowest_terms(a: Whole, b: Whole, c: Whole, d: Whole) -> (Whole, Wh
   (top, b_only.mul(d_only.mul(rest)))
 }
 
-// This is Euclid's method. The big package's own gcd isn't proved, and a few steps are usually
+// This is Euclid's method. The big package's own gcd isn't proved, and a few rounds are usually
 // enough to bring both numbers down to an i128.
 fn gcd(first: Whole, second: Whole) -> Whole {
   proved require first.exact() >= 0, second.exact() >= 0

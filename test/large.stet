@@ -1,5 +1,6 @@
 // Fits large graphs of many shapes in both modes, with and without limits, and prints how long each
-// took. A wrong answer would fail the package's own checks, and a quadratic step would take hours.
+// took. A wrong answer would fail the package's own checks, and anything quadratic would take
+// hours.
 //
 // To time another size, build this and give it the number of nodes.
 
@@ -57,8 +58,8 @@ fn nodes_of(values: Values, node_count: Int, edit rng: random.Rng) -> List<Node>
 // every edge.
 fn limited(nodes: [Node], edges: [Edge], limits: Limits, edit rng: random.Rng) -> List<Node> {
   top = nodes.map(node => node.value).max() else panic("there's a node")
-  step = (top - top / 3).ceil_div(nodes.size)
-  var levels = List.filled_by(nodes.size, index => index * step)
+  slope = (top - top / 3).ceil_div(nodes.size)
+  var levels = List.filled_by(nodes.size, index => index * slope)
   for _ in 0..2 {
     for edge in edges { levels[edge.to] = max(levels[edge.to], levels[edge.from]) }
   }

@@ -19,7 +19,7 @@ pub fn quick_fit(nodes: [Node], edges: [Edge]) -> Fit? {
   }
 }
 
-// A problem is no harder upside down, but a search may find it so.
+// A problem is no harder upside down, but a solver may find it so.
 pub fn is_quick_both_ways(nodes: [Node], edges: [Edge]) -> Bool {
   negated = nodes.map(node => Node {
     ..node,

@@ -336,13 +336,17 @@ fn multiples_around(value: Ratio, step: Int) -> (Int, Int) {
 fn rounded(value: Ratio, step: Int, rounding: Round) -> Int {
   (below, above) = multiples_around(value, step)
   (inward, outward) = if below < 0 { (above, below) } else { (below, above) }
-  side = value.compare(ratio(below + above, 2))
+  from_middle = value.compare(ratio(below + above, 2))
   match rounding {
     :floor => below
     :ceiling => above
     :down => inward
     :up => outward
-    :half_up | :half_down | :half_even if side != 0 => if side < 0 { below } else { above }
+    :half_up | :half_down | :half_even if from_middle != 0 => if from_middle < 0 {
+      below
+    } else {
+      above
+    }
     :half_up => outward
     :half_down => inward
     :half_even => if below / step % 2 == 0 { below } else { above }

@@ -6,22 +6,22 @@ import random
 import ./helpers { larger_count, random_graph, random_limited_graph }
 import ./model { Pairs, SmallNode, small_count }
 
-// The nodes that could all take a small step back together, without breaking an edge or a limit.
+// The nodes that could all move a little way back together, without breaking an edge or a limit.
 fn free_to_move_back(nodes: [Node], edges: [Edge], values: [Fraction]) -> List<Int> {
-  // Each node's step is 1 for up, -1 for down, or 0 once it's known that it has to stay.
-  var steps = List.filled_by(nodes.size, at => Fraction(nodes[at].value).compare(values[at]))
+  // Each node's direction is 1 for up, -1 for down, or 0 once it's known that it has to stay.
+  var directions = List.filled_by(nodes.size, at => Fraction(nodes[at].value).compare(values[at]))
   for at, node in nodes {
-    in_the_way = if steps[at] < 0 { node.floor } else { node.ceiling }
-    if in_the_way is some(limit) and values[at] == Fraction(limit) { steps[at] = 0 }
+    in_the_way = if directions[at] < 0 { node.floor } else { node.ceiling }
+    if in_the_way is some(limit) and values[at] == Fraction(limit) { directions[at] = 0 }
   }
 
   level = edges.filter(edge => values[edge.from] == values[edge.to])
-  while level.first_where(edge => steps[edge.from] > steps[edge.to]) is some(broken) {
-    steps[broken.from] = min(steps[broken.from], 0)
-    steps[broken.to] = max(steps[broken.to], 0)
+  while level.first_where(edge => directions[edge.from] > directions[edge.to]) is some(broken) {
+    directions[broken.from] = min(directions[broken.from], 0)
+    directions[broken.to] = max(directions[broken.to], 0)
   }
 
-  List.filled_by(nodes.size, at => at).filter(at => steps[at] != 0)
+  List.filled_by(nodes.size, at => at).filter(at => directions[at] != 0)
 }
 
 fn expect_no_needless_move(nodes: [Node], edges: [Edge]) {

@@ -103,12 +103,12 @@ fn expect_as_model(nodes: [Node], edges: [Edge]) {
     expect model.change(nodes[node], Ratio.of(value)).compare(least) <= 0
 
     // It only moves toward a node or a limit that it conflicts with, and never past all of those.
-    sides = nodes.map(
+    comparisons = nodes.map(
       other => Ratio.of(value)
         .compare(model.allowed(nodes, edges, node, Ratio.of(Fraction(other.value))))
     )
-    expect all.any(other => model.leads_to(edges, other, node) and sides[other] <= 0)
-    expect all.any(other => model.leads_to(edges, node, other) and sides[other] >= 0)
+    expect all.any(other => model.leads_to(edges, other, node) and comparisons[other] <= 0)
+    expect all.any(other => model.leads_to(edges, node, other) and comparisons[other] >= 0)
   }
 }
 

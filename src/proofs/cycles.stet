@@ -22,13 +22,13 @@ pub proof fn cycles_are_level(
   values[a].equals_by_value(values[b])
 }
 
-proof fn paths_never_fall(values: [Fraction], edges: [Edge], steps: [Int], from: Int, to: Int) {
+proof fn paths_never_fall(values: [Fraction], edges: [Edge], path: [Int], from: Int, to: Int) {
   require satisfies(values, edges), 0 <= from < values.size, 0 <= to < values.size
-  require is_path(steps, edges, from, to)
+  require is_path(path, edges, from, to)
 
   claim values[from].is_at_most(values[to])
 
-  if steps.last() is some(last) {
-    paths_never_fall(values, edges, steps[..steps.size - 1], from, edges[last].from)
+  if path.last() is some(last) {
+    paths_never_fall(values, edges, path[..path.size - 1], from, edges[last].from)
   }
 }

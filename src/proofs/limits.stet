@@ -3,19 +3,19 @@
 
 part of rules
 
-pub proof fn rival_follows_path(rival: Rival, edges: [Edge], steps: [Int], from: Int, to: Int) {
-  require rival.is_allowed(rival.units.size, edges), is_path(steps, edges, from, to)
+pub proof fn rival_follows_path(rival: Rival, edges: [Edge], path: [Int], from: Int, to: Int) {
+  require rival.is_allowed(rival.units.size, edges), is_path(path, edges, from, to)
   require 0 <= from < rival.units.size, 0 <= to < rival.units.size
 
   claim rival.units[from] <= rival.units[to]
 
-  if steps.last() is some(last) {
-    rival_follows_path(rival, edges, steps[..steps.size - 1], from, edges[last].from)
+  if path.last() is some(last) {
+    rival_follows_path(rival, edges, path[..path.size - 1], from, edges[last].from)
   }
 }
 
 pub proof fn a_clash_rules_out_every_fit(clash: Clash, nodes: [Node], edges: [Edge]) {
-  require is_real(clash, nodes, edges)
+  require is_real_clash(clash, nodes, edges)
 
   claim not can_be_met(nodes, edges)
 
@@ -26,7 +26,7 @@ pub proof fn a_clash_rules_out_every_fit(clash: Clash, nodes: [Node], edges: [Ed
   }
 }
 
-pub proof fn a_fit_meets_them(values: [Fraction], nodes: [Node], edges: [Edge]) {
+pub proof fn a_fit_shows_limits_can_be_met(values: [Fraction], nodes: [Node], edges: [Edge]) {
   require satisfies(values, edges), meets_limits(values, nodes)
 
   claim can_be_met(nodes, edges)

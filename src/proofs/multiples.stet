@@ -2,7 +2,7 @@
 
 part of steps
 
-proof fn rounded_list_is_right(
+proof fn rounded_list_is_near_and_in_order(
   multiples: [Int],
   values: [Fraction],
   nodes: [Node],

@@ -6,7 +6,7 @@
 // rival's error is at least the fit's error less twice that sum.
 //
 // The moves up and the moves down are summed separately, each with its own flows. A node that's at
-// a limit needs no flow to hold it on that side, since no rival moves it that way.
+// a limit needs no flow to keep it from going past, since no rival moves it that way.
 
 part of checks
 

@@ -52,6 +52,6 @@ pub spec fn leads_from_floor_to_ceiling(clash: Clash, nodes: [Node], edges: [Edg
 }
 
 // Whether a clash names a floor that reaches a ceiling, and is above it.
-pub spec fn is_real(clash: Clash, nodes: [Node], edges: [Edge]) -> Bool {
+pub spec fn is_real_clash(clash: Clash, nodes: [Node], edges: [Edge]) -> Bool {
   leads_from_floor_to_ceiling(clash, nodes, edges) and clash.floor > clash.ceiling
 }

@@ -4,7 +4,7 @@ part of rules
 
 // Whether these multiples are near the values, satisfy every edge and limit, and are rounded as
 // asked wherever the limits allow.
-pub spec fn is_right(
+pub spec fn is_rounded_within_limits(
   multiples: [Int],
   values: [Fraction],
   nodes: [Node],
@@ -84,7 +84,7 @@ pub spec fn is_first_step_problem(
         and not values[at].rounds_in_range(step, rounding)
     }
     :no_multiple_between(clash) => all_round_in_range(values, step, rounding)
-      and is_real_in_steps(clash, nodes, edges, step)
+      and is_real_clash_in_steps(clash, nodes, edges, step)
       and not can_be_met_in_steps(nodes, edges, step)
   }
 }
@@ -104,7 +104,7 @@ pub spec fn is_forced_out_of_range(at: Int, nodes: [Node], edges: [Edge], step: 
 }
 
 // Whether a clash names a floor that reaches a ceiling, and no multiple of the step is within both.
-pub spec fn is_real_in_steps(clash: Clash, nodes: [Node], edges: [Edge], step: Int) -> Bool {
+pub spec fn is_real_clash_in_steps(clash: Clash, nodes: [Node], edges: [Edge], step: Int) -> Bool {
   step > 0 and leads_from_floor_to_ceiling(clash, nodes, edges) and every n: Int {
     if clash.floor <= n <= clash.ceiling { n % step != 0 }
   }
