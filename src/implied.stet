@@ -3,7 +3,7 @@
 // Finding all of them could take quadratic time. This finds those that repeat an edge, skip ahead
 // on a chain, or cut across a square of a table. It leaves the edges on cycles alone.
 
-import graph
+import ./graphs { network_of }
 import ./input { Edge }
 
 const no_node: u32 = 0xffff_ffff
@@ -28,8 +28,7 @@ type Survey {
 
 // Returns a flag for each edge. Without the flagged ones, each node still leads to all that it did.
 pub fn implied_edges(node_count: Size, edges: [Edge]) -> List<Bool> {
-  network = graph.Network.from_edges(node_count, edges.map(edge => (edge.from, edge.to)))
-    else panic("the edges have been validated")
+  network = network_of(node_count, edges, :upward)
   var survey = Survey {
     places: List.filled_by(node_count, node => Place { line: u32(node) }),
     line_visitors: List.filled(node_count, no_node),

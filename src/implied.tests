@@ -11,8 +11,7 @@ fn needed(size: Int, edges: [Edge]) -> List<Edge> {
 }
 
 fn reach(size: Int, edges: [Edge]) -> List<List<Bool>> {
-  links = graph.Graph.from_edges(size, edges.map(edge => (edge.from, edge.to)))
-    else panic("the edges are in range")
+  links = graphs.graph_of(size, edges, :upward)
   List.filled_by(size, node => links.reached([node]))
 }
 

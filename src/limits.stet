@@ -4,8 +4,8 @@
 // leads to its own. Once each node has the tightest of those, neither kind of limit ever decreases
 // along an edge, and a part of the graph can be fitted without looking at the limits of the rest.
 
-import graph
 import ./checks
+import ./graphs { Direction, network_of }
 import ./input { Clash, Edge, Node, Problem }
 import ./reach { shortest_path }
 import ./rules
@@ -16,9 +16,9 @@ fn LimitKind.limit(self, node: Node) -> Int? {
   if self is :floor { node.floor } else { node.ceiling }
 }
 
-// An edge's ends, in the order that this kind of limit passes through them.
-fn LimitKind.ends(self, edge: Edge) -> (Int, Int) {
-  if self is :floor { (edge.from, edge.to) } else { (edge.to, edge.from) }
+// The way that this kind of limit is carried.
+fn LimitKind.direction(self) -> Direction {
+  if self is :floor { :upward } else { :downward }
 }
 
 // Returns the same nodes, each with the tightest floor and ceiling that reach it. If there are no
@@ -81,8 +81,7 @@ spec fn are_bound_by(found: [Int?], kind: LimitKind, edges: [Edge]) -> Bool {
 fn sources(kind: LimitKind, nodes: [Node], edges: [Edge]) -> List<Int?> {
   claim result.size == nodes.size and are_bound_by(result, kind, edges)
 
-  network = graph.Network.from_edges(nodes.size, edges.map(edge => kind.ends(edge)))
-    else panic("the edges have been validated")
+  network = network_of(nodes.size, edges, kind.direction())
 
   // The first limit to get to a node is its tightest, so each node is only visited once.
   var found = List<Int?>.filled(nodes.size, none), pending = List<Int>()
@@ -95,7 +94,7 @@ fn sources(kind: LimitKind, nodes: [Node], edges: [Edge]) -> List<Int?> {
     pending.push(start)
     while pending.pop() is some(node) {
       for index in network.out_edges(node) {
-        (near, far) = kind.ends(edges[index])
+        (near, far) = kind.direction().ends(edges[index])
         if found[far] is none {
           found[far] = found[near]
           pending.push(far)

@@ -2,22 +2,22 @@
 // node, the way to another.
 
 import graph
+import ./graphs { graph_of, network_of }
 import ./input { Edge }
 
 pub type Reach { graph: graph.Graph, components: graph.Components }
 
 // Each node reaches itself, and the nodes that it must not exceed.
 pub fn Reach.upward(node_count: Size, edges: [Edge]) -> Reach {
-  Reach.along(node_count, edges.map(edge => (edge.from, edge.to)))
+  Reach.along(graph_of(node_count, edges, :upward))
 }
 
 // Each node reaches itself, and the nodes that must not exceed it.
 pub fn Reach.downward(node_count: Size, edges: [Edge]) -> Reach {
-  Reach.along(node_count, edges.map(edge => (edge.to, edge.from)))
+  Reach.along(graph_of(node_count, edges, :downward))
 }
 
-fn Reach.along(node_count: Size, pairs: [(Int, Int)]) -> Reach {
-  links = graph.Graph.from_edges(node_count, pairs) else panic("the edges have been validated")
+fn Reach.along(take links: graph.Graph) -> Reach {
   Reach { components: links.strongly_connected_components(), graph: links }
 }
 
@@ -43,9 +43,8 @@ pub fn Reach.best(self, is_better: fn(Int, Int) -> Bool) -> List<Int> {
 
 // The indexes of the fewest edges that lead from one node to another, which it has to reach.
 pub fn shortest_path(node_count: Size, edges: [Edge], from: Size, to: Size) -> List<Int> {
-  pairs = edges.map(edge => (edge.from, edge.to))
-  network = graph.Network.from_edges(node_count, pairs) else panic("the edges have been validated")
-  path = network.shortest_path(from, to, List.filled(pairs.size, u32(1)))
+  network = network_of(node_count, edges, :upward)
+  path = network.shortest_path(from, to, List.filled(edges.size, u32(1)))
     else panic("edges lead from one node to the other")
   path.edges.map(index => Int(index))
 }

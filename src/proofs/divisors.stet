@@ -18,7 +18,7 @@ proof fn gcd_scales(a: Int, b: Int, factor: Int) {
   claim exact_gcd(a * factor, b * factor) == exact_gcd(a, b) * factor
 
   if b > 0 {
-    // Each of Euclid's steps is scaled by the same factor.
+    // Each of Euclid's rounds is scaled by the same factor.
     prove (a * factor) % (b * factor) == (a % b) * factor
     gcd_scales(b, a % b, factor)
   }
