@@ -19,99 +19,102 @@ data Ratio { top: Whole, bottom: Whole }
 
 fn Ratio.new(n: Int) -> Ratio { Ratio { top: Whole(n), bottom: Whole(1) } }
 
+fn Ratio.to_fraction(self) -> Fraction { Fraction.of_wholes(@top, @bottom) }
+
 fn Ratio.exceeds(self, other: Ratio) -> Bool {
   @top.mul(other.bottom).compare(other.top.mul(@bottom)) > 0
 }
 
-fn Ratio.at_most(self, limit: Int) -> Ratio {
-  if @exceeds(Ratio(limit)) { Ratio(limit) } else { self }
+fn Ratio.at_most(take self, limit: Ratio) -> Ratio {
+  if @exceeds(limit) { limit } else { self }
 }
 
-fn Ratio.at_least(self, limit: Int) -> Ratio {
-  if Ratio(limit).exceeds(self) { Ratio(limit) } else { self }
+fn Ratio.at_least(take self, limit: Ratio) -> Ratio {
+  if limit.exceeds(self) { limit } else { self }
 }
 
-fn Ratio.within(take self, node: Node) -> Ratio {
-  if node.floor is some(floor) and Ratio(floor).exceeds(self) { return Ratio(floor) }
-  if node.ceiling is some(ceiling) { @at_most(ceiling) } else { self }
-}
-
-// Two nodes, and the change that it takes for them to meet.
+// Two members of a group, and the change that it takes for them to meet.
 data Conflict { from: Int, to: Int, cost: Fraction }
 
 pub data Solution {
   values: List<Fraction>,
-  // The indexes of edges that lead through the costliest conflict, if there's any conflict.
-  path: List<Int>,
+  // The cost of the costliest conflict, and the indexes of edges that lead through it, if there's
+  // any conflict.
+  cost: Fraction = Fraction(0),
+  path: List<Int> = [],
 }
 
 // The nodes' limits have to be tightened.
 pub fn solve(nodes: [Node], edges: [Edge]) -> Solution {
-  // Unless a limit puts it there, no node ends up above the greatest value that leads to it, or
-  // below the least that it leads to.
+  extremes = Extremes(nodes, edges)
+  var solution = Solution { values: nodes.map(node => Fraction(nearest_allowed(node))) }
+
+  // Each group is fitted by itself, so a large conflict in one doesn't loosen the others.
+  for part in Part.of_all(nodes.size, edges).split(edge => extremes.can_bind(edge)) {
+    group = Group(part, nodes)
+    conflict = group.costliest_conflict()
+    solution.keep_if_costlier(conflict, part)
+
+    draft = group.draft(conflict.cost, at => extremes.halfway(part.node_ids[at]))
+    for at, value in take group.moved_back(draft) { solution.values[part.node_ids[at]] = value }
+  }
+
+  solution
+}
+
+fn Solution.keep_if_costlier(edit self, conflict: Conflict, part: Part) {
+  if conflict.cost.compare(@cost) <= 0 { return }
+
+  @cost = conflict.cost
+  @path = shortest_path(part.node_ids.size, part.edges, conflict.from, conflict.to)
+    .map(at => Int(part.tags[at].id))
+}
+
+// For each node, the greatest value that leads to it, and the least that it leads to. Unless a
+// limit puts it there, no node ends up above the first or below the second.
+data Extremes { peaks: List<Int>, troughs: List<Int> }
+
+fn Extremes.new(nodes: [Node], edges: [Edge]) -> Extremes {
   peaks = Reach.downward(nodes.size, edges)
     .best((a, b) => nodes[a].value > nodes[b].value)
     .map(node => nodes[node].value)
   troughs = Reach.upward(nodes.size, edges)
     .best((a, b) => nodes[a].value < nodes[b].value)
     .map(node => nodes[node].value)
-
-  // So an edge can only bind if it's on the way between two nodes that conflict. Each group that
-  // such edges join is fitted by itself, and a large conflict in one doesn't loosen the others.
-  var values = nodes.map(node => Fraction(nearest_allowed(node)))
-  var worst = Fraction(0), path = List<Int>()
-  groups = Part.of_all(nodes.size, edges).split(edge => peaks[edge.from] > troughs[edge.to])
-  for group in groups {
-    members = group.node_ids.map(id => nodes[id])
-    downward = Reach.downward(members.size, group.edges)
-    upward = Reach.upward(members.size, group.edges)
-    conflict = costliest_conflict(members, downward)
-    if conflict.cost.compare(worst) > 0 {
-      worst = conflict.cost
-      path = shortest_path(members.size, group.edges, conflict.from, conflict.to)
-        .map(index => Int(group.tags[index].id))
-    }
-
-    (lows, highs) = (shifted(members, conflict.cost, -1), shifted(members, conflict.cost, 1))
-    lifters = downward.best((a, b) => lows[a].exceeds(lows[b]))
-    limiters = upward.best((a, b) => highs[b].exceeds(highs[a]))
-
-    // Each of these three never decreases along an edge, so neither does their median.
-    var draft = List<Ratio>()
-    for node, id in group.node_ids {
-      middle = Ratio { top: Whole(troughs[id]).add(Whole(peaks[id])), bottom: Whole(2) }
-      draft.push(clamped(middle, lows[lifters[node]], highs[limiters[node]]).within(members[node]))
-    }
-
-    for node, value in moved_back(members, draft, downward, upward) {
-      values[group.node_ids[node]] = Fraction.of_wholes(value.top, value.bottom)
-    }
-  }
-
-  Solution { values, path }
+  Extremes { peaks, troughs }
 }
 
-// Brings each node back toward its own value, as far as the edges and limits allow. Those that were
-// raised go first, and then those that were lowered. The draft has to satisfy every edge and limit.
-fn moved_back(nodes: [Node], draft: [Ratio], downward: Reach, upward: Reach) -> List<Ratio> {
-  lows = List.filled_by(nodes.size, node => draft[node].at_most(nearest_allowed(nodes[node])))
-  lifters = downward.best((a, b) => lows[a].exceeds(lows[b]))
-  highs =
-    List.filled_by(nodes.size, node => lows[lifters[node]].at_least(nearest_allowed(nodes[node])))
-  upward.best((a, b) => highs[b].exceeds(highs[a])).map(limiter => highs[limiter])
+// An edge can only bind if it's on the way between two nodes that conflict.
+fn Extremes.can_bind(self, edge: Edge) -> Bool { @peaks[edge.from] > @troughs[edge.to] }
+
+fn Extremes.halfway(self, node: Int) -> Ratio {
+  Ratio { top: Whole(@troughs[node]).add(Whole(@peaks[node])), bottom: Whole(2) }
+}
+
+// Nodes that are joined by edges that can bind.
+data Group { members: List<Node>, downward: Reach, upward: Reach }
+
+fn Group.new(part: Part, nodes: [Node]) -> Group {
+  Group {
+    members: part.node_ids.map(id => nodes[id]),
+    downward: Reach.downward(part.node_ids.size, part.edges),
+    upward: Reach.upward(part.node_ids.size, part.edges),
+  }
 }
 
 // This is Newton's method. Each round lets every node drop as far as the allowance so far permits,
 // pairs each node with the one below it that's then the highest, and raises the allowance to what
 // the costliest of those pairs needs. A few rounds are usually enough.
-fn costliest_conflict(nodes: [Node], downward: Reach) -> Conflict {
+fn Group.costliest_conflict(self) -> Conflict {
   var allowance = Ratio(0), from = 0, to = 0
   loop {
-    cost = Fraction.of_wholes(allowance.top, allowance.bottom)
-    lows = shifted(nodes, cost, -1)
+    cost = allowance.to_fraction()
+    lows = shifted(@members, cost, -1)
     var has_grown = false
-    for node, lifter in downward.best((a, b) => lows[a].exceeds(lows[b])) {
-      needed = cost_of_meeting(nodes[lifter], nodes[node])
+    for node, lifter in @downward.best((a, b) => lows[a].exceeds(lows[b])) {
+      if lifter == node { continue }
+
+      needed = cost_of_meeting(@members[lifter], @members[node])
       if needed.exceeds(allowance) {
         (allowance, from, to) = (needed, lifter, node)
         has_grown = true
@@ -121,6 +124,33 @@ fn costliest_conflict(nodes: [Node], downward: Reach) -> Conflict {
     if not has_grown { return Conflict { from, to, cost } }
   }
 }
+
+// Puts each member as near to its target as changes within the allowance permit, and then within
+// its limits. Neither the targets nor any of those bounds decrease along an edge, so nor does the
+// draft.
+fn Group.draft(self, allowance: Fraction, target_of: fn(Int) -> Ratio) -> List<Ratio> {
+  (lows, highs) = (shifted(@members, allowance, -1), shifted(@members, allowance, 1))
+  lifters = @downward.best((a, b) => lows[a].exceeds(lows[b]))
+  limiters = @upward.best((a, b) => highs[b].exceeds(highs[a]))
+  List.filled_by(@members.size, at => {
+    var value = target_of(at).at_least(lows[lifters[at]]).at_most(highs[limiters[at]])
+    if @members[at].floor is some(floor) { value = value.at_least(Ratio(floor)) }
+    if @members[at].ceiling is some(ceiling) { value = value.at_most(Ratio(ceiling)) }
+    value
+  })
+}
+
+// Brings each node back toward its own value, as far as the edges and limits allow. Those that were
+// raised go first, and then those that were lowered. The draft has to satisfy every edge and limit.
+fn Group.moved_back(self, take draft: List<Ratio>) -> List<Fraction> {
+  var lows = draft
+  for at, edit low in lows { low = low.at_most(@nearest(at)) }
+  lifters = @downward.best((a, b) => lows[a].exceeds(lows[b]))
+  highs = List.filled_by(lows.size, at => @nearest(at).at_least(lows[lifters[at]]))
+  @upward.best((a, b) => highs[b].exceeds(highs[a])).map(limiter => highs[limiter].to_fraction())
+}
+
+fn Group.nearest(self, at: Int) -> Ratio { Ratio(nearest_allowed(@members[at])) }
 
 // The change to each of two nodes when they meet at their weighted mean. It's only positive if the
 // first has the greater value.
@@ -137,8 +167,4 @@ fn shifted(nodes: [Node], change: Fraction, direction: Int) -> List<Ratio> {
     bottom = change.bottom.mul(Whole(node.weight))
     Ratio { top: Whole(node.value).mul(bottom).add(shift), bottom }
   })
-}
-
-fn clamped(value: Ratio, low: Ratio, high: Ratio) -> Ratio {
-  if low.exceeds(value) { low } else if value.exceeds(high) { high } else { value }
 }
