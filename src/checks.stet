@@ -59,7 +59,7 @@ pub fn is_balanced(
   if not is_held(nodes, values, net_pulls, -1) { return false }
 
   spec supports = flows
-  prove holds_back(nodes, edges, values, supports, -1)
+  prove holds_back(nodes, edges, values, supports, -1)  // No node can fall.
   for restraint in restraints {
     invariant are_net_pulls(net_pulls, nodes, edges, values, flows, edges.size)
 
@@ -73,7 +73,7 @@ pub fn is_balanced(
 
   if not is_held(nodes, values, net_pulls, 1) { return false }
 
-  prove holds_back(nodes, edges, values, flows, 1)
+  prove holds_back(nodes, edges, values, flows, 1)  // No node can rise.
   proof balanced_is_closest(nodes, edges, values, supports, flows)
   true
 }

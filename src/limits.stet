@@ -86,6 +86,7 @@ fn sources(kind: LimitKind, nodes: [Node], edges: [Edge]) -> List<Int?> {
   // The first limit to get to a node is its tightest, so each node is only visited once.
   var found = List<Int?>.filled(nodes.size, none), pending = List<Int>()
   for start in tightest_first(kind, nodes) {
+    // A node only takes its source from a neighbor that the edges already bind to it.
     invariant are_bound_by(found, kind, edges)
 
     if found[start] is not none { continue }

@@ -11,7 +11,7 @@ proof fn rounded_in_order(a: Int, b: Int, p: Int, q: Int, r: Int, s: Int, roundi
 
   // Write both over one denominator.
   scaling_keeps_rounding(a, p, q, s, rounding)
-  scaling_keeps_rounding(b, r, s, q, rounding)
+  scaling_keeps_rounding(b, r, s, q, rounding)  // That denominator is q * s.
 }
 
 proof fn scaling_keeps_rounding(n: Int, top: Int, bottom: Int, factor: Int, rounding: Round) {
