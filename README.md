@@ -152,7 +152,7 @@ These are the usual times on one core, with or without limits, and with the chec
 | 100,000 | 0.05 to 0.6 s | 0.2 to 3 s | 0.1 to 0.4 s |
 | 1,000,000 | 0.6 to 8 s | 2 to 70 s | 0.8 to 8 s |
 
-A step adds little. Values and weights that both use all 64 bits take up to six times as long. A million nodes with three million edges need 500 to 650 MB.
+A step adds little. Values and weights that both use all 64 bits take up to six times as long. A million nodes with three million edges need about 500 MB, or 650 MB with limits.
 
 Two kinds of input can take minutes:
 
